@@ -1,0 +1,23 @@
+#!/bin/sh
+# The command runs as it would have from the shell.
+set -eu
+. "$(dirname "$0")/helpers"
+
+expect_exit 7 "$PROGRAM" sh -c 'exit 7'
+expect_line err 'Reported at exit'
+expect_exit 137 "$PROGRAM" sh -c 'kill -9 $$'
+
+# Its input, output, arguments, variables and other descriptors are its own.
+echo in | GREETING=hello "$PROGRAM" sh -c 'cat; echo "$GREETING $1"; echo three >&3' sh --help \
+  > out 2> err 3> three
+printf 'in\nhello --help\n' | diff - out
+expect_line three three
+
+expect_exit 127 "$PROGRAM" ./missing
+expect_line err 'command not found'
+touch plain
+expect_exit 126 "$PROGRAM" ./plain
+
+expect_exit 2 "$PROGRAM"
+expect_exit 0 "$PROGRAM" --help
+expect_line out usage
