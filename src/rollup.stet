@@ -4,6 +4,7 @@
 // for its children. The part of that time that earlier samples had counted isn't new. So it's
 // passed up the tree, and taken out of the first totals that have grown. The rest of their growth
 // is work that nobody saw.
+part rollup_proofs
 
 // The kernel's clock ticks, which are hundredths of a second.
 pub type Ticks = Size
