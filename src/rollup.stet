@@ -37,7 +37,7 @@ pub spec fn is_ancestors_first(steps: [Step]) -> Bool {
   }
 }
 
-spec fn passed_to(shares: [Share], parent: Size?) -> Int {
+pub spec fn passed_to(shares: [Share], parent: Size?) -> Int {
   shares.sum(share => if share.parent == parent { share.passed_up } else { 0 })
 }
 

@@ -1,7 +1,7 @@
 // Proves that `roll_up` never finds more work than was really done.
 part of rollup
 
-spec fn new_work(story: [Share]) -> Int { story.sum(share => share.seen + share.unseen) }
+pub spec fn new_work(story: [Share]) -> Int { story.sum(share => share.seen + share.unseen) }
 
 // Whether all the counted time stayed in the tree, apart from what ended at the top.
 spec fn loses_nothing(steps: [Step], story: [Share]) -> Bool {
@@ -33,13 +33,13 @@ pub proof fn no_work_is_counted_twice(steps: [Step], truth: [Share]) {
 }
 
 // How much the kernel's totals for a process changed.
-spec fn change(step: Step) -> Int {
+pub spec fn change(step: Step) -> Int {
   remaining = if step.after is some(after) { after.own + after.children } else { 0 }
   remaining - step.before.own - step.before.children
 }
 
 // In every story, the new work is the change in the kernel's totals, plus what left at the top.
-proof fn balances(steps: [Step], story: [Share]) {
+pub proof fn balances(steps: [Step], story: [Share]) {
   require is_ancestors_first(steps), could_have_happened(steps, story)
   claim new_work(story) == steps.sum(step => change(step)) + passed_to(story, none)
 

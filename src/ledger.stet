@@ -1,0 +1,191 @@
+// Keeps an account for each process that was seen, and brings them up to date at each sample.
+import ./rollup { Share, Step, Ticks, Times }
+
+// What a sample found out about one process. Moments are counted from the start of the run.
+pub data Sighting {
+  pid: Int,
+  parent_pid: Int,
+  program: Text = "",
+  command_line: Text = "",
+  started: Duration = 0s,
+  times: Times = Times {},
+  // It has exited, and its parent has yet to wait for it.
+  has_exited: Bool = false,
+}
+
+// `known` has an entry for each of the ledger's open accounts, which is none if that process has
+// gone. So a process is never looked up by its number. Parents come before their children.
+//
+// No process's time may be both in its own sighting and in an ancestor's, and the time of those
+// that have gone has to be in their ancestors' already. The sampler sees to that.
+pub data Sample { at: Duration, known: List<Sighting?> = [], newcomers: List<Sighting> = [] }
+
+// The work that an account was charged between two moments.
+pub data Burst { from: Duration, to: Duration, seen: Ticks, estimated: Ticks }
+
+pub type Account {
+  // Accounts are numbered from 0, in the order that their processes were first seen.
+  pub readonly id: Size,
+  // The parent that it had when it was first seen. The command has none, and nor has an orphan.
+  pub readonly parent: Size?,
+  pub readonly latest: Sighting,
+  // When it was last seen running, or first seen to have exited.
+  pub readonly until: Duration,
+  // The work below it that nobody saw.
+  pub readonly estimated: Ticks = 0,
+  pub readonly bursts: List<Burst> = [],
+}
+  // No process is charged for more unseen work than its own total for its children shows.
+  claim @estimated <= @latest.times.children
+
+pub fn Account.seen(self) -> Ticks { @latest.times.own }
+pub fn Account.work(self) -> Int { @seen() + @estimated }
+
+pub type Ledger {
+  // The processes that were there at the latest sample, parents first, and those that have gone.
+  pub readonly open: List<Account> = [],
+  pub readonly closed: List<Account> = [],
+  // The counted time of the processes that this program has waited for.
+  pub readonly collected: Int = 0,
+  // Time that was counted, and then turned up in no ancestor's total.
+  pub readonly discarded: Int = 0,
+  pub readonly sampled_at: Duration = 0s,
+  pub readonly sample_count: Int = 0,
+}
+  // Each tick that was charged is in just one of the kernel's totals, or was thrown away by it.
+  claim work_of(@open) + work_of(@closed) == totals_of(@open) + @collected + @discarded
+
+spec fn work_of(accounts: [Account]) -> Int {
+  accounts.sum(account => account.latest.times.own + account.estimated)
+}
+
+spec fn totals_of(accounts: [Account]) -> Int {
+  accounts.sum(account => account.latest.times.own + account.latest.times.children)
+}
+
+pub fn Ledger.new() -> Ledger { Ledger {} }
+
+// Returns every account, at the position that is its id.
+pub fn Ledger.accounts(self) -> List<Account> { (@open + @closed).sorted_by(account => account.id) }
+
+pub fn Ledger.record(edit self, sample: Sample) {
+  require sample.known.size == @open.size
+
+  // An account that was closed never changes again, whoever gets its process number.
+  claim @closed.size >= old @closed.size and identical(@closed[..old @closed.size], old @closed)
+  claim @open.size + @closed.size == old (@open.size + @closed.size) + sample.newcomers.size
+
+  steps = steps_to(@open, sample.known)
+  shares = rollup.roll_up(steps)
+  proof rollup.balances(steps, shares)
+
+  spec before = @open
+  spec closed_before = @closed
+  previous = replace(edit @open, [])
+  for at, account in take previous {
+    invariant @open.size + @closed.size == closed_before.size + at
+    invariant @closed.size >= closed_before.size
+      and identical(@closed[..closed_before.size], closed_before)
+    invariant work_of(@open)
+        + work_of(before[at..])
+        + work_of(@closed)
+        - (totals_of(@open) + totals_of(before[at..]) + @collected + @discarded)
+      == rollup.new_work(shares[..at])
+        - steps[..at].sum(step => rollup.change(step))
+        - rollup.passed_to(shares[..at], none)
+
+    share = shares[at]
+    if sample.known[at] is some(sighting) and steps[at].after is some(times) {
+      @open.push(
+        account.charged(Sighting { ..sighting, times }, share.unseen, @sampled_at, sample.at)
+      )
+      if share.parent is none { @discarded += share.passed_up }
+    } else {
+      @closed.push(account)
+      if share.parent is none { @collected += share.passed_up }
+    }
+  }
+
+  @admit(sample.newcomers, sample.at)
+  @sampled_at = sample.at
+  @sample_count += 1
+}
+
+// Opens an account for each new process. No child of one has been seen yet, so all of its total for
+// its children is unseen work.
+fn Ledger.admit(edit self, newcomers: [Sighting], now: Duration) {
+  claim identical(self, Ledger { ..old self, open: @open })
+  claim @open.size == old @open.size + newcomers.size
+
+  var ids = Map.of(@open, account => (account.latest.pid, account.id))
+  for sighting in newcomers {
+    id = Size(@open.size + @closed.size)
+    account = Account {
+      id,
+      parent: copy ids.get(sighting.parent_pid),
+      latest: Sighting { pid: sighting.pid, parent_pid: sighting.parent_pid },
+      until: now,
+    }
+
+    @open.push(account.charged(sighting, sighting.times.children, sighting.started, now))
+    ids[sighting.pid] = id
+  }
+}
+
+// Process numbers can be trusted here, since all of these processes existed at the same time.
+fn steps_to(open: [Account], known: [Sighting?]) -> List<Step> {
+  require known.size == open.size
+  claim result.size == open.size and rollup.is_ancestors_first(result)
+  claim every at in 0..open.size {
+    result[at].before == open[at].latest.times and (result[at].after is none) == (known[at] is none)
+  }
+
+  var steps = List<Step>(), positions = Map<Int, Size>()
+  for at, account in open {
+    invariant steps.size == at and rollup.is_ancestors_first(steps)
+    invariant every _, position in positions { position < at }
+    invariant every i in 0..at {
+      steps[i].before == open[i].latest.times and (steps[i].after is none) == (known[i] is none)
+    }
+
+    before = account.latest.times
+    steps.push(Step {
+      parent: copy positions.get(account.latest.parent_pid),
+      before,
+      after: known[at].map(sighting => highest(before, sighting.times)),
+    })
+
+    positions[account.latest.pid] = at
+  }
+
+  steps
+}
+
+// If a counter ever went backward, the time would be counted again as it recovered.
+fn highest(a: Times, b: Times) -> Times {
+  Times { own: max(a.own, b.own), children: max(a.children, b.children) }
+}
+
+fn Account.charged(
+  take self,
+  sighting: Sighting,
+  unseen: Ticks,
+  from: Duration,
+  to: Duration,
+) -> Account {
+  require sighting.times.own >= @seen()
+  require @estimated + unseen <= sighting.times.children
+
+  var bursts = take @bursts
+  seen = sighting.times.own - @latest.times.own
+  if seen + unseen > 0 { bursts.push(Burst { from, to, seen, estimated: unseen }) }
+
+  Account {
+    id: @id,
+    parent: @parent,
+    until: if @latest.has_exited { @until } else { to },
+    latest: sighting,
+    estimated: @estimated + unseen,
+    bursts,
+  }
+}

@@ -1,0 +1,73 @@
+fn sighting(pid: Int, parent_pid: Int, own: Ticks, children: Ticks = 0) -> Sighting {
+  Sighting { pid, parent_pid, times: Times { own, children } }
+}
+
+fn charges(books: Ledger) -> List<(Ticks, Ticks)> {
+  books.accounts().map(account => (account.seen(), account.estimated))
+}
+
+test "a child's time isn't counted again in its parent, or in its grandparent" {
+  var books = Ledger.new()
+  books.record(Sample {
+    at: 1s,
+    newcomers: [sighting(5, 1, 1), sighting(6, 5, 2), sighting(7, 6, 90)],
+  })
+
+  books.record(Sample { at: 2s, known: [sighting(5, 1, 1), sighting(6, 5, 3, 130), none] })
+  books.record(Sample { at: 3s, known: [sighting(5, 1, 2, 133), none] })
+  books.record(Sample { at: 4s, known: [none] })
+
+  expect charges(books) == [(2, 0), (3, 40), (90, 0)]
+  expect (books.collected, books.discarded) == (135, 0)
+  expect books.accounts().map(account => account.until) == [3s, 2s, 1s]
+  expect books.accounts()[1].bursts == [
+    Burst { from: 0s, to: 1s, seen: 2, estimated: 0 },
+    Burst { from: 1s, to: 2s, seen: 1, estimated: 40 },
+  ]
+}
+
+test "a reused number gets a new account, and so do its children" {
+  var books = Ledger.new()
+  books.record(Sample { at: 1s, newcomers: [sighting(5, 1, 0), sighting(6, 5, 10)] })
+  books.record(Sample {
+    at: 2s,
+    known: [sighting(5, 1, 0, 10), none],
+    newcomers: [sighting(6, 5, 25), sighting(7, 6, 1)],
+  })
+
+  expect charges(books) == [(0, 0), (10, 0), (25, 0), (1, 0)]
+  expect books.accounts().map(account => account.parent) == [none, 0, 0, 2]
+}
+
+test "an orphan keeps its place in the tree, but its time goes to whoever adopted it" {
+  var books = Ledger.new()
+  books.record(Sample {
+    at: 1s,
+    newcomers: [sighting(5, 1, 0), sighting(6, 5, 0), sighting(7, 6, 9)],
+  })
+
+  books.record(Sample { at: 2s, known: [sighting(5, 1, 0), none, sighting(7, 1, 50)] })
+  books.record(Sample { at: 3s, known: [sighting(5, 1, 0, 20), none] })
+
+  expect charges(books) == [(0, 20), (0, 0), (50, 0)]
+  expect books.accounts()[2].parent == 1
+  expect books.collected == 50
+}
+
+test "time that reaches no total is set aside, and doesn't hide later work" {
+  var books = Ledger.new()
+  books.record(Sample { at: 1s, newcomers: [sighting(5, 1, 0), sighting(6, 5, 70)] })
+  books.record(Sample { at: 2s, known: [sighting(5, 1, 0), none] })
+  books.record(Sample { at: 3s, known: [sighting(5, 1, 0, 30)] })
+
+  expect charges(books) == [(0, 30), (70, 0)]
+  expect books.discarded == 70
+}
+
+test "a counter that dips isn't counted again" {
+  var books = Ledger.new()
+  books.record(Sample { at: 1s, newcomers: [sighting(5, 1, 8, 9)] })
+  books.record(Sample { at: 2s, known: [sighting(5, 1, 0, 0)] })
+  books.record(Sample { at: 3s, known: [sighting(5, 1, 8, 9)] })
+  expect charges(books) == [(8, 9)]
+}
