@@ -1,0 +1,31 @@
+fn line(name: [u8], letter: Str = "S", threads: Int = 1) -> List<u8> {
+  concat([
+    "2401 (",
+    name,
+    ") {letter} 2303 2303 1520 0 -1 4194304 99 0 0 0 1 20 300 4000 20 0 {threads} 0 10756 3133440 393 ",
+    "18446744073709551615 94667572088832 94667572108713 140735450125616 0 0 0 0 0 0 0 0 0 17 0 0 0 ",
+    "0 0 0 94667572124720 94667572126336 94668198719488 140735450126868 140735450126888 ",
+    "140735450126888 140735450128363 0\n",
+  ])
+}
+
+expect parse(line("cat")) == Stat {
+  name: "cat",
+  parent_pid: 2303,
+  times: Times { own: 21, children: 4300 },
+  started: 10756,
+  arguments_at: (140735450126868, 140735450126888),
+}
+
+expect parse(line("a) Z 1 (b\n"))?.name == "a) Z 1 (b\n"
+expect parse(line("a", "Z"))?.state == :exited
+expect parse(line("a", "Z", threads: 3))?.state == :running
+expect parse(line("a", "X"))?.state == :vanishing
+expect parse(line("a", "Z", threads: 0))?.state == :vanishing
+expect parse("") is none
+expect parse("1 (a) S 1 2 3") is none
+
+test "no name can change the other fields" (name: List<u8>) {
+  expect parse(line(name))
+    == parse(line("a")).map(plain => Stat { ..plain, name: name.utf8_lossy() })
+}
