@@ -21,6 +21,9 @@ pub port Procfs {
   // leave some out while others are exiting. Both are empty if no process has the number.
   children(pid: Int, has_threads: Bool) within forever -> ok(List<Int>) | failed(Unreadable)
   arguments(pid: Int) -> List<Text> fails Unreadable
+
+  // The clock that processes' start times are on.
+  since_boot() -> Duration
 }
 
 pub type Kernel { watched: Map<Int, io.File> = Map() }
@@ -93,4 +96,6 @@ pub Kernel is Procfs {
     if words.is_empty() { return [] }
     (words.strip_suffix([0]) else words).split(0).map(word => word.utf8_lossy())
   }
+
+  fn since_boot(self) -> Duration { 1us * (Process.read_clock(:since_boot) / 1000) }
 }

@@ -9,6 +9,8 @@ part rollup_proofs
 // The kernel's clock ticks, which are hundredths of a second.
 pub type Ticks = Size
 
+pub const tick = 10ms
+
 // A process's own processor time, and the total for the children that it has waited for.
 pub data Times { own: Ticks = 0, children: Ticks = 0 }
 

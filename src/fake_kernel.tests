@@ -1,0 +1,182 @@
+// A kernel whose processes start, work and exit at random between any two of the sampler's reads.
+// It reuses process numbers at once, and remembers what really happened.
+import random
+import ./procfs { Procfs, Unreadable }
+import ./rollup { Times }
+import ./stat { Stat }
+
+pub const accountant_pid = 1
+const stranger_pid = 9999
+
+// A wait takes several steps, and the parent's total grows between `claimed` and `added`.
+type Phase = running | zombie | claimed | added | gone
+
+pub data Truth {
+  pid: Int,
+  // The position of its parent now, or none for the accountant and the strangers' parent.
+  parent: Size?,
+  is_stranger: Bool = false,
+  phase: Phase = :running,
+  times: Times = Times {},
+  adopts_orphans: Bool = false,
+  ignores_children: Bool = false,
+}
+
+pub data Habits {
+  adopts_orphans: Bool = false,
+  ignores_children: Bool = false,
+  fails_reads: Bool = false,
+}
+
+pub shared type FakeKernel {
+  rng: random.Rng,
+  habits: Habits,
+  // Each process is named after its position here. The first is the command.
+  processes: List<Truth> = [
+    Truth { pid: 2, parent: none },
+    Truth { pid: 3, parent: none, is_stranger: true },
+  ],
+  watched: Map<Int, Size> = Map(),
+}
+
+pub fn FakeKernel.new(seed: u32, habits: Habits) -> FakeKernel {
+  FakeKernel { rng: random.new(seed), habits }
+}
+
+pub fn FakeKernel.truth(self) -> List<Truth> { @processes }
+pub fn FakeKernel.watch_count(self) -> Int { @watched.size }
+
+pub fn FakeKernel.run_for(edit self, events: Int) {
+  for _ in 0..events {
+    present = @matching(process => process.phase is not :gone)
+    @advance(present[@rng.below(present.size)])
+  }
+}
+
+fn FakeKernel.matching(self, is_wanted: fn(Truth) -> Bool) -> List<Size> {
+  var found = List<Size>()
+  for at, process in @processes {
+    if is_wanted(process) { found.push(at) }
+  }
+
+  found
+}
+
+fn FakeKernel.advance(edit self, at: Size) {
+  process = @processes[at]
+  match process.phase {
+    :running => match @rng.below(8) {
+      0 | 1 => if @processes.count(other => other.phase is not :gone) < 12 { @fork(at) }
+      2 | 3 => if at > 1 { @exit(at) }
+      else => @processes[at].times.own += 1 + @rng.below(9)
+    }
+    :zombie => if process.parent is not none { @processes[at].phase = :claimed }
+    :claimed => {
+      if process.parent is some(parent) and not @processes[parent].ignores_children {
+        @processes[parent].times.children += process.times.total()
+      }
+
+      @processes[at].phase = :added
+    }
+    :added | :gone => @processes[at].phase = :gone
+  }
+}
+
+fn FakeKernel.fork(edit self, parent: Size) {
+  var pid = 2
+  while @holder(pid) is not none { pid += 1 }
+  @processes.push(Truth {
+    pid,
+    parent,
+    is_stranger: @processes[parent].is_stranger,
+    adopts_orphans: @habits.adopts_orphans and @rng.below(3) == 0,
+    ignores_children: @habits.ignores_children and @rng.below(3) == 0,
+  })
+}
+
+fn FakeKernel.exit(edit self, at: Size) {
+  var heir = @processes[at].parent
+  while heir is some(above) and not @processes[above].adopts_orphans and above != 1 {
+    heir = @processes[above].parent
+  }
+
+  for child in @matching(process => process.parent == at) {
+    while @processes[child].phase is :claimed | :added { @advance(child) }
+    if @processes[child].phase is not :gone { @processes[child].parent = heir }
+  }
+
+  @processes[at].phase = :zombie
+}
+
+// Ends the command and all that's below it.
+pub fn FakeKernel.end_build(edit self) {
+  for at in 0..@processes.size {
+    if @processes[at].phase is :running and not @processes[at].is_stranger { @exit(at) }
+  }
+
+  @habits.fails_reads = false
+}
+
+pub fn FakeKernel.own_zombies(self) -> List<Size> {
+  @matching(process => process.phase is :zombie and process.parent is none)
+}
+
+pub fn FakeKernel.reap(edit self, at: Size) { @processes[at].phase = :gone }
+
+fn FakeKernel.holder(self, pid: Int) -> Size? {
+  @processes.find_where(process => process.pid == pid and process.phase is not :gone)
+}
+
+fn FakeKernel.parent_pid(self, process: Truth) -> Int {
+  if process.parent is some(parent) { return @processes[parent].pid }
+  if process.is_stranger { stranger_pid } else { accountant_pid }
+}
+
+fn FakeKernel.begin_read(edit self) fails Unreadable {
+  @run_for(if @rng.below(10) == 0 { 40 } else { @rng.below(3) })
+  if @habits.fails_reads and @rng.below(40) == 0 { fail Unreadable { message: "no memory" } }
+}
+
+pub FakeKernel is Procfs {
+  fn watch(edit self, pid: Int) -> Bool fails Unreadable {
+    @begin_read()
+    @watched[pid] = @holder(pid) else return false
+    true
+  }
+
+  fn forget(edit self, pid: Int) { _ = @watched.swap_remove(pid) }
+
+  fn stat(edit self, pid: Int) -> Stat? fails Unreadable {
+    @begin_read()
+    at = @watched.get(pid) else panic("it isn't being watched")
+    process = @processes[at]
+    Stat {
+      name: "{at}",
+      parent_pid: @parent_pid(process),
+      times: process.times,
+      state: match process.phase {
+        :running => :running
+        :zombie => :exited
+        :claimed | :added => :vanishing
+        :gone => return none
+      },
+    }
+  }
+
+  fn children(edit self, pid: Int, _has_threads: Bool) -> Procfs.children {
+    @begin_read() catch e { return :failed(e) }
+    listed =
+      @processes.filter(process => process.phase is not :gone and @parent_pid(process) == pid)
+    var pids = listed.map(process => process.pid)
+    if pid != accountant_pid and @rng.below(4) == 0 { _ = pids.pop() }
+    :ok(pids)
+  }
+
+  fn arguments(edit self, pid: Int) -> List<Text> fails Unreadable {
+    @begin_read()
+    at = @holder(pid) else return []
+    ["{at}"]
+  }
+
+  fn since_boot(self) -> Duration { 0s }
+}

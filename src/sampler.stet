@@ -1,0 +1,180 @@
+// Takes samples of this program's descendants, while they go on starting and exiting.
+//
+// /proc can only be read a process at a time. If a child were read, and then waited for, and then
+// its parent were read, the child's time would be in the sample twice. So parents are always read
+// first. If the child is waited for between the two readings instead, nothing says whether the
+// parent's reading includes it. So the readings are taken again until nobody goes missing.
+import tasks
+import ./ledger { Sample, Sighting }
+import ./procfs { Procfs, Unreadable }
+import ./rollup { tick }
+import ./stat { Stat }
+
+type Watched { pid: Int, stat: Stat, arguments: List<Text> = [], needs_arguments: Bool = true }
+
+pub type Sampler {
+  own_pid: Int,
+  began: Duration,
+  // These are in the order that they were found, so each comes after all of its ancestors.
+  watched: List<Watched> = [],
+  // Their numbers, and those of the children that this program had before the run.
+  pids: Set<Int>,
+  // The first reason that a sample had to leave something out.
+  pub readonly trouble: Unreadable? = none,
+}
+
+// `strangers` are children of this program that have nothing to do with the command.
+pub fn Sampler.new(own_pid: Int, strangers: [Int]) -> Sampler {
+  Sampler { own_pid, began: Procfs.since_boot(), pids: Set.of(strangers) }
+}
+
+// Every sample has to be recorded in the same ledger. This returns none if one couldn't be taken,
+// and the next then covers both intervals.
+pub fn Sampler.sample(edit self) -> Sample? {
+  stats = read_until_steady(@watched) catch e {
+    @note(e)
+    return none
+  }
+
+  @keep_survivors(stats)
+  survivors = @watched.size
+  @discover()
+
+  at = Procfs.since_boot() - @began
+  var known = List<Sighting?>(), next = 0
+  for reading in stats {
+    if reading is none {
+      known.push(none)
+    } else {
+      known.push(@watched[next].sighting(@began))
+      next += 1
+    }
+  }
+
+  Sample { at, known, newcomers: @watched[survivors..].map(process => process.sighting(@began)) }
+}
+
+// This ends, because each pass but the last has one process fewer left to read.
+fn read_until_steady(watched: [Watched]) -> List<Stat?> {
+  var stats: List<Stat?> = watched.map(process => some(process.stat)), is_steady = false
+  while not is_steady {
+    is_steady = true
+    for at, process in watched {
+      if stats[at] is none { continue }
+      stats[at] = read_settled(process.pid)
+      if stats[at] is none { is_steady = false }
+    }
+  }
+
+  stats
+}
+
+// A process only vanishes for as long as its parent takes to finish a system call.
+fn read_settled(pid: Int) -> Stat? {
+  loop {
+    reading = try Procfs.stat(pid)
+    if reading.state is not :vanishing { return reading }
+    _ = tasks.sleep(50us)
+  }
+}
+
+fn Sampler.keep_survivors(edit self, stats: [Stat?]) {
+  previous = replace(edit @watched, [])
+  for at, process in take previous {
+    if stats[at] is some(now) { @watched.push(process.updated(now)) } else { @forget(process.pid) }
+  }
+}
+
+fn Watched.updated(take self, now: Stat) -> Watched {
+  has_changed = now.name != @stat.name or now.arguments_at != @stat.arguments_at
+  Watched { ..self, stat: now, needs_arguments: @needs_arguments or has_changed }
+}
+
+// Looks for new processes below the known ones, and then below the new ones. One that's missed does
+// no harm, since it's either found next time or counted in its parent's estimate.
+fn Sampler.discover(edit self) {
+  @watched.append(@watch_children(@own_pid, has_threads: true))
+
+  var at = 0
+  while at < @watched.size {
+    if @watched[at].stat.state is :running { @look_into(at) }
+    at += 1
+  }
+}
+
+fn Sampler.look_into(edit self, at: Size) {
+  pid = @watched[at].pid
+  children = @watch_children(pid, @watched[at].stat.threads > 1)
+  if children.is_empty() and not @watched[at].needs_arguments { return }
+
+  // Its children and its arguments are looked up by its number. They're really its own only if it's
+  // still there afterward.
+  arguments = arguments_if_still_there(@watched[at]) catch e {
+    @note(e)
+    none
+  }
+
+  if arguments is some(words) {
+    @watched[at].arguments = words
+    @watched[at].needs_arguments = false
+    @watched.append(children)
+  } else {
+    for child in children { @forget(child.pid) }
+  }
+}
+
+fn arguments_if_still_there(process: Watched) -> List<Text>? {
+  words: List<Text> = if process.needs_arguments { Procfs.arguments(process.pid) } else { [] }
+  _ = try read_settled(process.pid)
+
+  // A process has no arguments while it exits, so it keeps those that it had.
+  if words.is_empty() { process.arguments } else { words }
+}
+
+fn Sampler.watch_children(edit self, parent_pid: Int, has_threads: Bool) -> List<Watched> {
+  var listed = List<Int>(), found = List<Watched>()
+  match Procfs.children(parent_pid, has_threads) {
+    :ok(pids) => listed = pids
+    :failed(e) => @note(e)
+    :timed_out | :canceled | :malformed => @note(Unreadable { message: "a read was cut short" })
+  }
+
+  for pid in listed {
+    if not @pids.add(pid) { continue }
+    reading = (if Procfs.watch(pid) { read_settled(pid) } else { none }) catch e {
+      @note(e)
+      none
+    }
+
+    // Since it was listed, a stranger may have taken its number.
+    if reading is some(first) and first.parent_pid == parent_pid {
+      found.push(Watched { pid, stat: first })
+    } else {
+      @forget(pid)
+    }
+  }
+
+  found
+}
+
+fn Sampler.forget(edit self, pid: Int) {
+  Procfs.forget(pid)
+  @pids.swap_remove(pid)
+}
+
+fn Sampler.note(edit self, trouble: Unreadable) {
+  if @trouble is none { @trouble = trouble }
+}
+
+fn Watched.sighting(self, began: Duration) -> Sighting {
+  Sighting {
+    pid: @pid,
+    parent_pid: @stat.parent_pid,
+    program: @stat.name,
+    command_line: @arguments.join(" "),
+    // Start times are rounded down to a tick, so the command's can come before the run's.
+    started: max(tick * @stat.started - began, 0s),
+    times: @stat.times,
+    has_exited: @stat.state is :exited,
+  }
+}

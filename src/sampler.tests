@@ -1,0 +1,85 @@
+import ./fake_kernel { FakeKernel, Habits, Truth, accountant_pid }
+import ./ledger { Account, Ledger }
+
+fn real_process(account: Account) -> Size {
+  Size(account.latest.program.to_int() else panic("the fake names a process after its position"))
+}
+
+fn expect_honest(books: Ledger, truth: [Truth]) {
+  accounts = books.accounts()
+  expect accounts.sum(account => account.work())
+    <= truth.filter(process => not process.is_stranger).sum(process => process.times.own)
+
+  // Each account is one process of the build's, and no process has two.
+  expect Set.of(accounts.map(account => real_process(account))).size == accounts.size
+  for account in accounts {
+    process = truth[real_process(account)]
+    expect not process.is_stranger
+    expect account.latest.command_line.is_empty()
+      or account.latest.command_line == account.latest.program
+    expect account.bursts.sum(burst => burst.seen) <= process.times.own
+    expect account.estimated <= process.times.children
+  }
+}
+
+// Samples a random build to its end, as the runner does, and checks the books after each sample.
+fn follow_build(edit kernel: FakeKernel) -> Ledger {
+  with Procfs = edit kernel {
+    var sampler = Sampler.new(accountant_pid, []), books = Ledger.new()
+    for round in 0..14 {
+      if round == 12 { Procfs.end_build() }
+      Procfs.run_for(15)
+      zombies = Procfs.own_zombies()
+      earlier = books.open.map(account => real_process(account))
+      sample = sampler.sample() else continue
+      for at, sighting in sample.known {
+        if sighting is some(same) { expect same.program == "{earlier[at]}" }
+      }
+
+      books.record(sample)
+      for zombie in zombies { Procfs.reap(zombie) }
+      expect_honest(books, Procfs.truth())
+    }
+
+    expect books.open.is_empty() and Procfs.watch_count() == 0
+    books
+  }
+}
+
+// The work that was charged to a process, and to those whose time really rolled up into it.
+fn charged_below(accounts: [Account], truth: [Truth]) -> List<Int> {
+  var charged = List.filled(truth.size, 0)
+  for account in accounts { charged[real_process(account)] = account.work() }
+  for at, process in reverse truth {
+    if process.parent is some(parent) { charged[parent] += charged[at] }
+  }
+
+  charged
+}
+
+test "every tick is counted exactly once, whenever processes exit" (
+  seed: u32,
+  adopts_orphans: Bool,
+) {
+  var kernel = FakeKernel.new(seed, Habits { adopts_orphans })
+  books = follow_build(edit kernel)
+  worked =
+    kernel.truth().filter(process => not process.is_stranger).sum(process => process.times.own)
+  expect books.accounts().sum(account => account.work()) == worked
+  expect (books.collected, books.discarded) == (worked, 0)
+}
+
+test "no part of the tree is charged for more than it did" (seed: u32) {
+  var kernel = FakeKernel.new(seed, Habits {})
+  accounts = follow_build(edit kernel).accounts()
+  truth = kernel.truth()
+  for at, charged in charged_below(accounts, truth) { expect charged <= truth[at].times.total() }
+}
+
+test "nothing is counted twice when parents discard time and reads fail" (
+  seed: u32,
+  habits: Habits,
+) {
+  var kernel = FakeKernel.new(seed, habits)
+  _ = follow_build(edit kernel)
+}
