@@ -1,16 +1,39 @@
-// Runs the command, and collects what the kernel reports when it exits.
+// Runs the command, samples it until it ends, and collects what the kernel reports at each exit.
 import exec
+import io
 import system
+import tasks
+import unix
+import ./ledger { Ledger }
+import ./procfs { Kernel, Procfs }
+import ./sampler { Sampler }
 
 pub type Ending = exited(u8) | killed(Int)
 
 pub data Run {
   ending: Ending,
+  books: Ledger,
   // The processor time of the command and of all that was waited for below it.
-  reported: Duration,
+  command_usage: Duration,
+  // The same for the orphans that ended during the run, which the command's usage leaves out.
+  orphan_usage: Duration = 0s,
+  own_usage: Duration = 0s,
+  // Why some readings were missed.
+  trouble: Text? = none,
 }
 
-pub type CannotStart = missing | not_runnable | failed(system.FsError)
+pub type CannotStart = missing | not_runnable | failed(system.FsError) | cannot_sample(Text)
+
+type Runner {
+  pace: Duration,
+  sampler: Sampler,
+  // The children that this program was born with, as it is by bash's `2> >(tee log)`. They're never
+  // waited for, so their numbers stay theirs.
+  strangers: List<Int>,
+  books: Ledger = Ledger.new(),
+  orphan_usage: Duration = 0s,
+  next_sample: MonotonicTime,
+}
 
 // The exit code that a shell would give.
 pub fn Ending.code(self) -> u8 {
@@ -40,7 +63,7 @@ fn start(program: Setting, arguments: [Text]) -> exec.Child {
 }
 
 // Waits for a child that has already exited.
-fn collect(child: exec.Child) -> Run {
+fn collect(child: exec.Child) -> (Ending, Duration) {
   :ok(user, kernel, _) = Exec.resource_usage(child) else panic("the child has exited")
   ending: Ending = match exec.wait_for_end(child) {
     :exited(code) => :exited(u8(code))
@@ -48,11 +71,84 @@ fn collect(child: exec.Child) -> Run {
     :gone | :timed_out => panic("the child has exited, and nothing else waits for it")
   }
 
-  Run { ending, reported: 1us * (user + kernel) }
+  (ending, 1us * (user + kernel))
 }
 
-pub fn run(program: Setting, arguments: [Text]) -> Run {
-  command = start(program, arguments)
-  _ = Exec.wait_without_reaping(command)
-  collect(command)
+// Has orphans come to this program, where they can still be sampled and their usage collected.
+// Returns the children that it has already.
+fn prepare() -> List<Int> {
+  pid = Process.pid()
+  _ = io.read("/proc/{pid}/task/{pid}/children") catch e {
+    fail CannotStart.cannot_sample("it needs /proc, with CONFIG_PROC_CHILDREN: {e.unquoted()}")
+  }
+
+  if Exec.adopt_orphans() is :failed(reason) {
+    fail CannotStart.cannot_sample("it can't adopt orphans: {reason}")
+  }
+
+  :ok(children) =
+    Procfs.children(pid, true) else fail CannotStart.cannot_sample("it can't list its own children")
+
+  children
 }
+
+pub fn run(program: Setting, arguments: [Text], pace: Duration) -> Run {
+  with Procfs = Kernel.new() {
+    strangers = prepare()
+    var runner = Runner {
+      pace,
+      sampler: Sampler.new(Process.pid(), strangers),
+      strangers,
+      next_sample: Clock.monotonic(),
+    }
+
+    runner.follow(start(program, arguments))
+  }
+}
+
+fn Runner.follow(edit self, command: exec.Child) -> Run {
+  loop {
+    // The last of these samples finds the command as a zombie, with its final times.
+    has_ended = Exec.has_ended(command)
+    @sample()
+    if has_ended { break }
+    _ = tasks.limit_waits(@time_to_next_sample(), () => Exec.wait_without_reaping(command))
+  }
+
+  (ending, command_usage) = collect(command)
+
+  // This closes the accounts of the processes that have just been waited for.
+  @record()
+
+  :ok(user, kernel, _) = Process.resource_usage() else panic("a process can read its own usage")
+  Run {
+    ending,
+    books: @books,
+    command_usage,
+    orphan_usage: @orphan_usage,
+    own_usage: 1us * (user + kernel),
+    trouble: @sampler.trouble?.message,
+  }
+}
+
+fn Runner.record(edit self) {
+  if @sampler.sample() is some(sample) { @books.record(sample) }
+}
+
+// An orphan is only waited for once a sample has had the chance to read its final times. If that
+// can't be done now, it's still there next time.
+fn Runner.sample(edit self) {
+  began = Clock.monotonic()
+  exited: List<Int> = if Exec.unreaped() is :ok(pids) { pids } else { [] }
+  @record()
+  for pid in exited {
+    if not @strangers.has(pid) and Exec.take_adopted(pid) is :ok(orphan) {
+      @orphan_usage += collect(orphan).1
+    }
+  }
+
+  // A slow sample is followed by as long a rest, so that sampling never takes over a processor.
+  @next_sample = began + max(@pace, (Clock.monotonic() - began) * 2)
+}
+
+fn Runner.time_to_next_sample(self) -> Duration { max(@next_sample - Clock.monotonic(), 0s) }

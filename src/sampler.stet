@@ -10,6 +10,8 @@ import ./procfs { Procfs, Unreadable }
 import ./rollup { tick }
 import ./stat { Stat }
 
+const cut_short = Unreadable { message: "a read was cut short" }
+
 type Watched { pid: Int, stat: Stat, arguments: List<Text> = [], needs_arguments: Bool = true }
 
 pub type Sampler {
@@ -74,7 +76,7 @@ fn read_settled(pid: Int) -> Stat? {
   loop {
     reading = try Procfs.stat(pid)
     if reading.state is not :vanishing { return reading }
-    _ = tasks.sleep(50us)
+    if tasks.sleep(50us) is not :woke { fail cut_short }
   }
 }
 
@@ -136,7 +138,7 @@ fn Sampler.watch_children(edit self, parent_pid: Int, has_threads: Bool) -> List
   match Procfs.children(parent_pid, has_threads) {
     :ok(pids) => listed = pids
     :failed(e) => @note(e)
-    :timed_out | :canceled | :malformed => @note(Unreadable { message: "a read was cut short" })
+    :timed_out | :canceled | :malformed => @note(cut_short)
   }
 
   for pid in listed {

@@ -15,3 +15,25 @@ expect_exit() {
 expect_line() {
   grep -qE -- "$2" "$1" || { echo "expected '$2' in $1, but got:"; cat "$1"; exit 1; }
 }
+
+build_workload() {
+  command -v cc > /dev/null || { echo "there's no C compiler" > "$SKIP_FILE"; exit 0; }
+  cc -O1 -o workload "$(dirname "$0")/workload.c"
+}
+
+# Prints the Nth amount of time on the last line of the report that begins with a label, in
+# hundredths of a second.
+amount() {
+  grep -E -- "^$1" err | tail -n 1 | grep -oE -- '-?[0-9]+\.[0-9]+s' | sed -n "${2:-1}p" |
+    awk '{ printf "%.0f\n", $0 * 100 }'
+}
+
+expect_between() {
+  [ "$2" -ge "$3" ] && [ "$2" -le "$4" ] ||
+    { echo "expected $1 from $3 to $4, but got '$2':"; cat err; exit 1; }
+}
+
+# The kernel rounds four counters down for each process that the accountant waits for.
+expect_balanced() {
+  expect_between 'the remainder' "$(amount Unexplained)" 0 $((4 * ${1:-1}))
+}

@@ -1,0 +1,28 @@
+#!/bin/sh
+# Real processes' work is counted once, however it ends.
+set -eu
+. "$(dirname "$0")/helpers"
+build_workload
+
+expect_exit 0 "$PROGRAM" ./workload mixed
+expect_balanced
+expect_between 'the seen work' "$(amount Seen)" 98 150
+expect_between 'the estimate' "$(amount Estimated)" 95 200
+
+# At this pace, many processes exit halfway through a sample.
+expect_exit 0 "$PROGRAM" --every 1ms ./workload chains
+expect_balanced
+if grep 'Less' err; then exit 1; fi
+
+expect_exit 0 "$PROGRAM" ./workload discarding
+expect_balanced
+expect_between 'the discarded time' "$(amount 'Less never waited for')" -55 -48
+
+expect_exit 0 "$PROGRAM" ./workload adopting
+expect_balanced
+expect_between 'the estimate' "$(amount Estimated)" 0 10
+if grep 'Less' err; then exit 1; fi
+
+expect_exit 0 "$PROGRAM" ./workload orphaning
+expect_balanced 2
+expect_between "the orphan's usage" "$(amount '  by its orphans')" 49 60

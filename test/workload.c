@@ -1,0 +1,100 @@
+// Builds whose processor time is known in advance, however busy the machine is.
+#include <signal.h>
+#include <stdlib.h>
+#include <string.h>
+#include <sys/prctl.h>
+#include <sys/wait.h>
+#include <time.h>
+#include <unistd.h>
+
+static void burn(int ms) {
+  struct timespec used;
+  do clock_gettime(CLOCK_PROCESS_CPUTIME_ID, &used);
+  while (used.tv_sec * 1000 + used.tv_nsec / 1000000 < ms);
+}
+
+// Forks, and returns true in the child.
+static int child(const char *name) {
+  pid_t pid = fork();
+  if (pid < 0) abort();
+  if (pid == 0) prctl(PR_SET_NAME, name);
+  return pid == 0;
+}
+
+static void wait_for_all(void) { while (wait(NULL) > 0) {} }
+
+// Gives the sampler time to read a process's final times.
+static void linger(void) { usleep(300000); }
+
+static void helpers(int count, int ms) {
+  for (int i = 0; i < count; i++) {
+    if (child("helper")) { burn(ms); _exit(0); }
+    wait_for_all();
+  }
+}
+
+// A compiler that's seen throughout, beside a script that spends a second on tiny helpers.
+static void mixed(void) {
+  if (child("compiler")) { burn(1000); linger(); _exit(0); }
+  if (child("script")) { helpers(500, 2); linger(); _exit(0); }
+}
+
+// Chains of processes that work, and then all exit in a rush.
+static void chains(void) {
+  for (int round = 0; round < 10; round++) {
+    for (int chain = 0; chain < 3; chain++) {
+      if (!child("link")) continue;
+      for (int depth = 0; depth < 3 && child("link"); depth++) {}
+      burn(25);
+      wait_for_all();
+      _exit(0);
+    }
+    wait_for_all();
+  }
+}
+
+// The kernel throws away the time of this process's child.
+static void discarding(void) {
+  signal(SIGCHLD, SIG_IGN);
+  if (child("forgotten")) { burn(500); linger(); _exit(0); }
+}
+
+// An orphan's time skips a generation, and goes to the process that adopted it.
+static void adopting(void) {
+  prctl(PR_SET_CHILD_SUBREAPER, 1);
+  if (!child("middle")) return;
+  if (child("parent")) {
+    if (child("orphan")) { burn(500); linger(); _exit(0); }
+    usleep(100000);
+    _exit(0);
+  }
+  wait_for_all();
+  sleep(1);
+  _exit(0);
+}
+
+// An orphan works and ends while the command is still running.
+static void orphaning(void) {
+  int ends[2];
+  char byte;
+  if (pipe(ends)) abort();
+  if (child("parent")) {
+    if (child("orphan")) burn(500);
+    _exit(0);
+  }
+  close(ends[1]);
+  if (read(ends[0], &byte, 1)) abort();
+  linger();
+}
+
+int main(int count, char **words) {
+  if (count != 2) return 2;
+  else if (!strcmp(words[1], "mixed")) mixed();
+  else if (!strcmp(words[1], "chains")) chains();
+  else if (!strcmp(words[1], "discarding")) discarding();
+  else if (!strcmp(words[1], "adopting")) adopting();
+  else if (!strcmp(words[1], "orphaning")) orphaning();
+  else return 2;
+  wait_for_all();
+  return 0;
+}
