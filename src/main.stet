@@ -3,7 +3,9 @@
 // Runs a command, and reports where its processor time went.
 import cli
 import io
+import sockets
 import system
+import unix
 import ./report
 import ./runner
 
@@ -38,5 +40,8 @@ fn main() -> u8 {
   }
 
   io.print_error(report.text(run))
+
+  // A shell only stops its own script at Ctrl-C if its child has ended by that signal.
+  if run.ending == :killed(unix.SignalKind.int.number) { Signals.exit_with_signal(:int) }
   run.ending.code()
 }

@@ -1,6 +1,7 @@
 // Runs the command, samples it until it ends, and collects what the kernel reports at each exit.
 import exec
 import io
+import sockets { SignalQueue }
 import system
 import tasks
 import unix
@@ -102,17 +103,29 @@ pub fn run(program: Setting, arguments: [Text], pace: Duration) -> Run {
       next_sample: Clock.monotonic(),
     }
 
-    runner.follow(start(program, arguments))
+    // A build that's interrupted still gets its report.
+    sockets.receive_signals([:int, :quit, :term, :hup], signals => {
+      runner.follow(start(program, arguments), signals)
+    })
   }
 }
 
-fn Runner.follow(edit self, command: exec.Child) -> Run {
+fn Runner.follow(edit self, command: exec.Child, signals: SignalQueue) -> Run {
   loop {
     // The last of these samples finds the command as a zombie, with its final times.
     has_ended = Exec.has_ended(command)
     @sample()
     if has_ended { break }
-    _ = tasks.limit_waits(@time_to_next_sample(), () => Exec.wait_without_reaping(command))
+
+    pause = @time_to_next_sample()
+    (_, signal) = tasks.race(() => Exec.wait_without_reaping(command), () => signals.next(pause))
+
+    // The terminal sends Ctrl-C and Ctrl-\ to the command too, and it shouldn't get them twice.
+    if signal is some(kind) and kind is :term | :hup {
+      if Exec.signal(command, kind, false) is :failed(reason) {
+        Log.line("accountant: couldn't pass a signal on to the command: {reason}")
+      }
+    }
   }
 
   (ending, command_usage) = collect(command)
