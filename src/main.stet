@@ -11,7 +11,8 @@ import ./runner
 
 // Runs a command, and reports where its processor time went.
 data Options {
-  every: Pace = 50ms,  // how often to sample
+  every: Pace = 50ms,                // how often to sample
+  orphans: runner.Orphans = :leave,  // whether to wait for processes that outlive the command
   command: cli.Setting,
   arguments: cli.Rest,
 }
@@ -19,7 +20,7 @@ data Options {
 type Pace = Duration where it > 0s, "has to be more than zero"
 
 Options is cli.Cli {
-  every as "--every TIME", command as "COMMAND", arguments as "ARGUMENT"
+  every as "--every TIME", orphans as "--orphans", command as "COMMAND", arguments as "ARGUMENT"
 }
 
 // These are the codes that env and time use, since a command seldom does.
@@ -30,7 +31,12 @@ const not_found: u8 = 127
 fn main() -> u8 {
   options = cli.read<Options>("accountant") catch e { return cli.report(e) }
   name = options.command.text()
-  run = runner.run(options.command.setting(), options.arguments.texts(), options.every) catch e {
+  run = runner.run(
+    options.command.setting(),
+    options.arguments.texts(),
+    options.every,
+    options.orphans,
+  ) catch e {
     return match e {
       :missing => io.report(not_found, "accountant: {name}: command not found")
       :not_runnable => io.report(cannot_run, "accountant: {name}: not a program")

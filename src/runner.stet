@@ -9,6 +9,9 @@ import ./ledger { Ledger }
 import ./procfs { Kernel, Procfs }
 import ./sampler { Sampler }
 
+// What to do about the orphans that are still running when the command exits.
+pub type Orphans = leave | wait
+
 pub type Ending = exited(u8) | killed(Int)
 
 pub data Run {
@@ -27,6 +30,7 @@ pub type CannotStart = missing | not_runnable | failed(system.FsError) | cannot_
 
 type Runner {
   pace: Duration,
+  orphans: Orphans,
   sampler: Sampler,
   // The children that this program was born with, as it is by bash's `2> >(tee log)`. They're never
   // waited for, so their numbers stay theirs.
@@ -93,11 +97,12 @@ fn prepare() -> List<Int> {
   children
 }
 
-pub fn run(program: Setting, arguments: [Text], pace: Duration) -> Run {
+pub fn run(program: Setting, arguments: [Text], pace: Duration, orphans: Orphans) -> Run {
   with Procfs = Kernel.new() {
     strangers = prepare()
     var runner = Runner {
       pace,
+      orphans,
       sampler: Sampler.new(Process.pid(), strangers),
       strangers,
       next_sample: Clock.monotonic(),
@@ -120,6 +125,9 @@ fn Runner.follow(edit self, command: exec.Child, signals: SignalQueue) -> Run {
     pause = @time_to_next_sample()
     (_, signal) = tasks.race(() => Exec.wait_without_reaping(command), () => signals.next(pause))
 
+    // Whoever interrupts a build doesn't want to wait for its orphans.
+    if signal is not none { @orphans = :leave }
+
     // The terminal sends Ctrl-C and Ctrl-\ to the command too, and it shouldn't get them twice.
     if signal is some(kind) and kind is :term | :hup {
       if Exec.signal(command, kind, false) is :failed(reason) {
@@ -129,6 +137,7 @@ fn Runner.follow(edit self, command: exec.Child, signals: SignalQueue) -> Run {
   }
 
   (ending, command_usage) = collect(command)
+  if @orphans is :wait { @wait_for_orphans(signals) }
 
   // This closes the accounts of the processes that have just been waited for.
   @record()
@@ -141,6 +150,14 @@ fn Runner.follow(edit self, command: exec.Child, signals: SignalQueue) -> Run {
     orphan_usage: @orphan_usage,
     own_usage: 1us * (user + kernel),
     trouble: @sampler.trouble?.message,
+  }
+}
+
+fn Runner.wait_for_orphans(edit self, signals: SignalQueue) {
+  while not @books.open.is_empty() {
+    is_running = @books.open.any(account => not account.latest.has_exited)
+    if signals.next(if is_running { @time_to_next_sample() } else { 0s }) is not none { return }
+    @sample()
   }
 }
 

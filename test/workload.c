@@ -1,4 +1,5 @@
 // Builds whose processor time is known in advance, however busy the machine is.
+#include <fcntl.h>
 #include <signal.h>
 #include <stdlib.h>
 #include <string.h>
@@ -87,6 +88,19 @@ static void orphaning(void) {
   linger();
 }
 
+// A daemon that starts in the usual way, and works after the command has exited.
+static void daemonizing(void) {
+  if (child("launcher")) {
+    if (child("leader")) {
+      setsid();
+      if (child("daemon")) { sleep(2); burn(300); close(creat("finished", 0644)); }
+      else usleep(50000);
+    }
+    _exit(0);
+  }
+  linger();
+}
+
 int main(int count, char **words) {
   if (count != 2) return 2;
   else if (!strcmp(words[1], "mixed")) mixed();
@@ -94,6 +108,7 @@ int main(int count, char **words) {
   else if (!strcmp(words[1], "discarding")) discarding();
   else if (!strcmp(words[1], "adopting")) adopting();
   else if (!strcmp(words[1], "orphaning")) orphaning();
+  else if (!strcmp(words[1], "daemonizing")) daemonizing();
   else return 2;
   wait_for_all();
   return 0;

@@ -1,0 +1,22 @@
+#!/bin/bash
+# Orphans that outlive the command are left alone, or waited for.
+set -eu
+. "$(dirname "$0")/helpers"
+build_workload
+
+expect_exit 0 "$PROGRAM" ./workload daemonizing
+expect_line err 'Less 1 process left running'
+expect_balanced 2
+for _ in $(seq 200); do [ -e finished ] || sleep 0.1; done
+rm finished
+
+expect_exit 0 "$PROGRAM" --orphans wait ./workload daemonizing
+rm finished
+expect_balanced 3
+expect_between "the daemon's usage" "$(amount '  by its orphans')" 29 40
+if grep 'Less' err; then exit 1; fi
+
+# A child that the accountant is born with isn't part of the build, and isn't waited for.
+expect_exit 0 timeout 10 sh -c 'sleep 20 & echo $! > stranger; exec "$0" --orphans wait true' "$PROGRAM"
+kill "$(cat stranger)"
+expect_line err 'saw 1 process,'
