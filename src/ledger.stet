@@ -31,6 +31,7 @@ pub type Account {
   pub readonly latest: Sighting,
   // When it was last seen running, or first seen to have exited.
   pub readonly until: Duration,
+  pub readonly samples: Int = 0,
   // The work below it that nobody saw.
   pub readonly estimated: Ticks = 0,
   pub readonly bursts: List<Burst> = [],
@@ -184,6 +185,7 @@ fn Account.charged(
     id: @id,
     parent: @parent,
     until: if @latest.has_exited { @until } else { to },
+    samples: @samples + 1,
     latest: sighting,
     estimated: @estimated + unseen,
     bursts,

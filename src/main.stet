@@ -13,10 +13,12 @@ import ./runner
 data Options {
   every: Pace = 50ms,                // how often to sample
   orphans: runner.Orphans = :leave,  // whether to wait for processes that outlive the command
+  rows: Rows = 25,                   // the most rows to show in each part of the report
   command: cli.Setting,
   arguments: cli.Rest,
 }
 
+type Rows = Size where it > 0, "has to be at least 1"
 type Pace = Duration where it > 0s, "has to be more than zero"
 
 Options is cli.Cli {
@@ -45,7 +47,7 @@ fn main() -> u8 {
     }
   }
 
-  io.print_error(report.text(run))
+  io.print_error(report.text(run, options.rows))
 
   // A shell only stops its own script at Ctrl-C if its child has ended by that signal.
   if run.ending == :killed(unix.SignalKind.int.number) { Signals.exit_with_signal(:int) }

@@ -1,10 +1,18 @@
 // Writes the report as text.
+import printf
 import unicode
 import ./amounts { estimate, percent, time }
 import ./balance
+import ./programs { Program }
+import ./rollup { tick }
 import ./runner { Run }
 
-pub fn text(run: Run) -> Text { [heading(run), sum(run)].join("\n") }
+// `rows` is the most programs to list one by one.
+pub fn text(run: Run, rows: Size) -> Text {
+  busiest = programs.of(run.books.accounts())
+  sections = [heading(run), by_program(busiest, rows), findings(busiest), sum(run)]
+  sections.filter(section => not section.is_empty()).join("\n")
+}
 
 fn heading(run: Run) -> Text {
   books = run.books
@@ -18,6 +26,58 @@ fn heading(run: Run) -> Text {
   var lines = "The command {ending}. In {time(books.sampled_at)}, {samples} saw {processes}, "
   lines.add("at a cost of {time(run.own_usage)}.\n")
   if run.trouble is some(why) { lines.add("Some readings were missed: {why}\n") }
+  lines
+}
+
+fn by_program(busiest: [Program], rows: Size) -> Text {
+  work = busiest.sum(program => program.work())
+  shown = busiest.partition_point(program => program.work() > 0)
+  (listed, others) = (busiest[..min(shown, rows)], busiest[min(shown, rows)..])
+  var table: List<List<Text>> = [["BY PROGRAM", "Processes", "Seen", "Estimated", "Share"]]
+  for at, program in listed {
+    table.push(program_row(program.name, listed[at..at + 1], work))
+  }
+
+  if not others.is_empty() {
+    table.push(program_row("({others.size.with_noun("other", "others")})", others, work))
+  }
+
+  unicode.format_table(table, [:left, :right, :right, :right, :right])
+}
+
+fn program_row(name: Str, group: [Program], all_work: Int) -> List<Text> {
+  [
+    name,
+    group.sum(program => program.processes).with_commas(),
+    time(tick * group.sum(program => program.seen)),
+    estimate(tick * group.sum(program => program.estimated)),
+    percent(tick * group.sum(program => program.work()), tick * all_work),
+  ]
+}
+
+// Less than this may be nothing but rounding.
+const min_finding = 100ms
+
+// Names the programs that spent at least a twentieth of all the work on children that nobody saw.
+fn findings(busiest: [Program]) -> Text {
+  work = tick * busiest.sum(program => program.work())
+  var lines = ""
+  for program in busiest.sorted_by(program => -program.estimated) {
+    unseen = tick * program.estimated
+    if unseen < max(min_finding, work / 20) { break }
+    name = printf.replace_control_chars(program.name)
+    lines.add(
+      "{name} spent an estimated {estimate(unseen)}, {percent(unseen, work)} of all the work,"
+    )
+    lines.add(" on children too brief to be seen.\n")
+
+    commonest = program.glimpsed.entry_list().sorted_by(entry => -entry.value)
+    examples = commonest.first_items(4).map(entry => "{entry.key} ×{entry.value}").join(", ")
+    if not examples.is_empty() {
+      lines.add("  Samples glimpsed {printf.replace_control_chars(examples)}.\n")
+    }
+  }
+
   lines
 }
 

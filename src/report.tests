@@ -45,3 +45,34 @@ test "the sum shows each part, and what's left over" {
   // Counting too much wouldn't be hidden either.
   expect sum(Run { ..run, command_usage: 2s }).contains("Unexplained                  -0.99s")
 }
+
+fn named(program: Str, process: Sighting) -> Sighting { Sighting { ..process, program } }
+
+test "a script's runs are added up, and its glimpsed helpers are named" {
+  var books = Ledger.new()
+  books.record(Sample {
+    at: 1s,
+    newcomers: [
+      named("make", sighting(5, 1, 100, 9)),
+      named("gen\u{1b}.sh", sighting(6, 5, 10, 300)),
+      named("gen\u{1b}.sh", sighting(7, 5, 20, 500)),
+      named("cut", sighting(8, 6, 0)),
+      named("sed", sighting(9, 6, 1)),
+      named("sed", sighting(10, 7, 0)),
+    ],
+  })
+
+  busiest = programs.of(books.accounts())
+  expect by_program(busiest, 2) == """
+    BY PROGRAM  Processes   Seen  Estimated  Share
+    gen\u{fffd}.sh             2  0.30s     ~8.00s    88%
+    make                1  1.00s     ~0.09s    12%
+    (2 others)          3  0.01s     ~0.00s     0%
+
+    """
+  expect findings(busiest) == """
+    gen\u{fffd}.sh spent an estimated ~8.00s, 85% of all the work, on children too brief to be seen.
+      Samples glimpsed sed ×2, cut ×1.
+
+    """
+}

@@ -6,6 +6,7 @@
 // parent's reading includes it. So the readings are taken again until nobody goes missing.
 import tasks
 import ./ledger { Sample, Sighting }
+import ./naming
 import ./procfs { Procfs, Unreadable }
 import ./rollup { tick }
 import ./stat { Stat }
@@ -88,8 +89,9 @@ fn Sampler.keep_survivors(edit self, stats: [Stat?]) {
 }
 
 fn Watched.updated(take self, now: Stat) -> Watched {
-  has_changed = now.name != @stat.name or now.arguments_at != @stat.arguments_at
-  Watched { ..self, stat: now, needs_arguments: @needs_arguments or has_changed }
+  if now.name != @stat.name { return Watched { pid: @pid, stat: now } }
+  has_moved = now.arguments_at != @stat.arguments_at
+  Watched { ..self, stat: now, needs_arguments: @needs_arguments or has_moved }
 }
 
 // Looks for new processes below the known ones, and then below the new ones. One that's missed does
@@ -172,7 +174,7 @@ fn Watched.sighting(self, began: Duration) -> Sighting {
   Sighting {
     pid: @pid,
     parent_pid: @stat.parent_pid,
-    program: @stat.name,
+    program: naming.program(@stat.name, @arguments),
     command_line: @arguments.join(" "),
     // Start times are rounded down to a tick, so the command's can come before the run's.
     started: max(tick * @stat.started - began, 0s),

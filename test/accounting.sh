@@ -8,6 +8,12 @@ expect_exit 0 "$PROGRAM" ./workload mixed
 expect_balanced
 expect_between 'the seen work' "$(amount Seen)" 98 150
 expect_between 'the estimate' "$(amount Estimated)" 95 200
+expect_between "the compiler's work" "$(amount 'compiler +1 ')" 98 105
+expect_between "the compiler's estimate" "$(amount 'compiler +1 ' 2)" 0 0
+
+# A helper that's caught just after the fork still has the script's name, so the count varies.
+expect_between "the script's estimate" "$(amount 'script +[0-9]+ ' 2)" 95 200
+expect_line err '^script spent an estimated ~'
 
 # At this pace, many processes exit halfway through a sample.
 expect_exit 0 "$PROGRAM" --every 1ms ./workload chains

@@ -101,6 +101,27 @@ static void daemonizing(void) {
   linger();
 }
 
+// Two processes get the same number between two samples, which the accountant is paused for.
+static void reusing(void) {
+  if (child("first")) { burn(300); linger(); _exit(0); }
+  siginfo_t first;
+  waitid(P_ALL, 0, &first, WEXITED | WNOWAIT);
+  kill(getppid(), SIGSTOP);
+  wait_for_all();
+
+  // Someone else may take the number, so this goes around a few times.
+  pid_t pid = 0;
+  for (int tries = 0; tries < 200000 && pid != first.si_pid; tries++) {
+    wait_for_all();
+    if ((pid = vfork()) != 0) continue;
+    if (getpid() == first.si_pid) execl("./second", "second", "second", NULL);
+    _exit(0);
+  }
+
+  kill(getppid(), SIGCONT);
+  if (pid != first.si_pid) exit(3);
+}
+
 int main(int count, char **words) {
   if (count != 2) return 2;
   else if (!strcmp(words[1], "mixed")) mixed();
@@ -109,6 +130,8 @@ int main(int count, char **words) {
   else if (!strcmp(words[1], "adopting")) adopting();
   else if (!strcmp(words[1], "orphaning")) orphaning();
   else if (!strcmp(words[1], "daemonizing")) daemonizing();
+  else if (!strcmp(words[1], "reusing")) reusing();
+  else if (!strcmp(words[1], "second")) { burn(600); linger(); }
   else return 2;
   wait_for_all();
   return 0;

@@ -1,0 +1,33 @@
+// Adds up the accounts by program, so that a script that runs a thousand times stands out.
+import ./ledger { Account }
+
+pub data Program {
+  name: Text,
+  processes: Int = 0,
+  seen: Int = 0,
+  estimated: Int = 0,
+  // The programs that its children ran, and how many of each were seen in just one sample. The
+  // unseen ones were probably like them.
+  glimpsed: Map<Text, Int> = Map(),
+}
+
+pub fn Program.work(self) -> Int { @seen + @estimated }
+
+// Each account has to be at the position that is its id. The busiest program comes first.
+pub fn of(accounts: [Account]) -> List<Program> {
+  var programs = Map<Text, Program>()
+  for account in accounts {
+    name = account.latest.program
+    edit program = programs.get_or_insert(name, Program { name })
+    program.processes += 1
+    program.seen += account.seen()
+    program.estimated += account.estimated
+
+    if account.samples == 1 and account.parent is some(id) {
+      parent = accounts[id].latest.program
+      programs.get_or_insert(parent, Program { name: parent }).glimpsed.increment(name)
+    }
+  }
+
+  programs.values().sorted_by(program => -program.work())
+}
