@@ -34,10 +34,14 @@ pub type Account {
   pub readonly samples: Int = 0,
   // The work below it that nobody saw.
   pub readonly estimated: Ticks = 0,
+  // The part of that which was probably done by known children, after their last sample.
+  pub readonly last_moments: Ticks = 0,
+  // The work that the latest sample charged to it.
+  recent_work: Int = 0,
   pub readonly bursts: List<Burst> = [],
 }
   // No process is charged for more unseen work than its own total for its children shows.
-  claim @estimated <= @latest.times.children
+  claim @last_moments <= @estimated <= @latest.times.children
 
 pub fn Account.seen(self) -> Ticks { @latest.times.own }
 pub fn Account.work(self) -> Int { @seen() + @estimated }
@@ -79,6 +83,7 @@ pub fn Ledger.record(edit self, sample: Sample) {
   steps = steps_to(@open, sample.known)
   shares = rollup.roll_up(steps)
   proof rollup.balances(steps, shares)
+  allowances = last_moment_allowances(@open, steps)
 
   spec before = @open
   spec closed_before = @closed
@@ -97,9 +102,8 @@ pub fn Ledger.record(edit self, sample: Sample) {
 
     share = shares[at]
     if sample.known[at] is some(sighting) and steps[at].after is some(times) {
-      @open.push(
-        account.charged(Sighting { ..sighting, times }, share.unseen, @sampled_at, sample.at)
-      )
+      estimate = Estimate { all: share.unseen, last_moments: min(share.unseen, allowances[at]) }
+      @open.push(account.charged(Sighting { ..sighting, times }, estimate, @sampled_at, sample.at))
       if share.parent is none { @discarded += share.passed_up }
     } else {
       @closed.push(account)
@@ -128,7 +132,8 @@ fn Ledger.admit(edit self, newcomers: [Sighting], now: Duration) {
       until: now,
     }
 
-    @open.push(account.charged(sighting, sighting.times.children, sighting.started, now))
+    estimate = Estimate { all: sighting.times.children, last_moments: 0 }
+    @open.push(account.charged(sighting, estimate, sighting.started, now))
     ids[sighting.pid] = id
   }
 }
@@ -162,24 +167,44 @@ fn steps_to(open: [Account], known: [Sighting?]) -> List<Step> {
   steps
 }
 
+// A child goes on working between its last sample and its exit, which its parent's total can't tell
+// from the work of children that were never seen. We suppose that each descendant that has gone did
+// at most as much again as in its last interval. Otherwise make would seem to run tiny helpers.
+fn last_moment_allowances(open: [Account], steps: [Step]) -> List<Ticks> {
+  require steps.size == open.size
+
+  var allowances = List.filled(open.size, Ticks(0))
+  for at, step in reverse steps {
+    if step.after is none and step.parent is some(parent) and not open[at].latest.has_exited {
+      allowances[parent] += allowances[at] + open[at].recent_work
+    }
+  }
+
+  allowances
+}
+
 // If a counter ever went backward, the time would be counted again as it recovered.
 fn highest(a: Times, b: Times) -> Times {
   Times { own: max(a.own, b.own), children: max(a.children, b.children) }
 }
 
+data Estimate { all: Ticks, last_moments: Ticks } where last_moments <= all
+
 fn Account.charged(
   take self,
   sighting: Sighting,
-  unseen: Ticks,
+  estimate: Estimate,
   from: Duration,
   to: Duration,
 ) -> Account {
   require sighting.times.own >= @seen()
-  require @estimated + unseen <= sighting.times.children
+  require @estimated + estimate.all <= sighting.times.children
 
   var bursts = take @bursts
   seen = sighting.times.own - @latest.times.own
-  if seen + unseen > 0 { bursts.push(Burst { from, to, seen, estimated: unseen }) }
+  if seen + estimate.all > 0 {
+    bursts.push(Burst { from, to, seen, estimated: estimate.all })
+  }
 
   Account {
     id: @id,
@@ -187,7 +212,9 @@ fn Account.charged(
     until: if @latest.has_exited { @until } else { to },
     samples: @samples + 1,
     latest: sighting,
-    estimated: @estimated + unseen,
+    estimated: @estimated + estimate.all,
+    last_moments: @last_moments + estimate.last_moments,
+    recent_work: seen + estimate.all,
     bursts,
   }
 }

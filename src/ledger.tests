@@ -71,3 +71,27 @@ test "a counter that dips isn't counted again" {
   books.record(Sample { at: 3s, known: [sighting(5, 1, 8, 9)] })
   expect charges(books) == [(8, 9)]
 }
+
+test "a busy child's last moments aren't taken for tiny helpers, and an idle one's are no excuse" {
+  var books = Ledger.new()
+  books.record(Sample {
+    at: 1s,
+    newcomers: [sighting(5, 1, 0), sighting(6, 5, 0), sighting(7, 6, 90)],
+  })
+
+  books.record(Sample {
+    at: 2s,
+    known: [sighting(5, 1, 0), sighting(6, 5, 0), sighting(7, 6, 190)],
+  })
+
+  books.record(Sample {
+    at: 3s,
+    known: [sighting(5, 1, 0, 250), none, none],
+    newcomers: [sighting(8, 5, 0)],
+  })
+
+  expect (books.open[0].estimated, books.open[0].last_moments) == (60, 60)
+
+  books.record(Sample { at: 4s, known: [sighting(5, 1, 0, 330), none] })
+  expect (books.open[0].estimated, books.open[0].last_moments) == (140, 60)
+}

@@ -5,13 +5,15 @@ pub data Program {
   name: Text,
   processes: Int = 0,
   seen: Int = 0,
-  estimated: Int = 0,
+  // These two are estimates.
+  brief_children: Int = 0,
+  last_moments: Int = 0,
   // The programs that its children ran, and how many of each were seen in just one sample. The
   // unseen ones were probably like them.
   glimpsed: Map<Text, Int> = Map(),
 }
 
-pub fn Program.work(self) -> Int { @seen + @estimated }
+pub fn Program.work(self) -> Int { @seen + @brief_children + @last_moments }
 
 // Each account has to be at the position that is its id. The busiest program comes first.
 pub fn of(accounts: [Account]) -> List<Program> {
@@ -21,7 +23,8 @@ pub fn of(accounts: [Account]) -> List<Program> {
     edit program = programs.get_or_insert(name, Program { name })
     program.processes += 1
     program.seen += account.seen()
-    program.estimated += account.estimated
+    program.brief_children += account.estimated - account.last_moments
+    program.last_moments += account.last_moments
 
     if account.samples == 1 and account.parent is some(id) {
       parent = accounts[id].latest.program

@@ -33,7 +33,9 @@ fn by_program(busiest: [Program], rows: Size) -> Text {
   work = busiest.sum(program => program.work())
   shown = busiest.partition_point(program => program.work() > 0)
   (listed, others) = (busiest[..min(shown, rows)], busiest[min(shown, rows)..])
-  var table: List<List<Text>> = [["BY PROGRAM", "Processes", "Seen", "Estimated", "Share"]]
+  var table: List<List<Text>> = [
+    ["BY PROGRAM", "Processes", "Seen", "Brief children", "Children's last moments", "Share"],
+  ]
   for at, program in listed {
     table.push(program_row(program.name, listed[at..at + 1], work))
   }
@@ -42,7 +44,7 @@ fn by_program(busiest: [Program], rows: Size) -> Text {
     table.push(program_row("({others.size.with_noun("other", "others")})", others, work))
   }
 
-  unicode.format_table(table, [:left, :right, :right, :right, :right])
+  unicode.format_table(table, [:left, :right, :right, :right, :right, :right])
 }
 
 fn program_row(name: Str, group: [Program], all_work: Int) -> List<Text> {
@@ -50,7 +52,8 @@ fn program_row(name: Str, group: [Program], all_work: Int) -> List<Text> {
     name,
     group.sum(program => program.processes).with_commas(),
     time(tick * group.sum(program => program.seen)),
-    estimate(tick * group.sum(program => program.estimated)),
+    estimate(tick * group.sum(program => program.brief_children)),
+    estimate(tick * group.sum(program => program.last_moments)),
     percent(tick * group.sum(program => program.work()), tick * all_work),
   ]
 }
@@ -62,8 +65,8 @@ const min_finding = 100ms
 fn findings(busiest: [Program]) -> Text {
   work = tick * busiest.sum(program => program.work())
   var lines = ""
-  for program in busiest.sorted_by(program => -program.estimated) {
-    unseen = tick * program.estimated
+  for program in busiest.sorted_by(program => -program.brief_children) {
+    unseen = tick * program.brief_children
     if unseen < max(min_finding, work / 20) { break }
     name = printf.replace_control_chars(program.name)
     lines.add(

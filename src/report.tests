@@ -64,10 +64,10 @@ test "a script's runs are added up, and its glimpsed helpers are named" {
 
   busiest = programs.of(books.accounts())
   expect by_program(busiest, 2) == """
-    BY PROGRAM  Processes   Seen  Estimated  Share
-    gen\u{fffd}.sh             2  0.30s     ~8.00s    88%
-    make                1  1.00s     ~0.09s    12%
-    (2 others)          3  0.01s     ~0.00s     0%
+    BY PROGRAM  Processes   Seen  Brief children  Children's last moments  Share
+    gen\u{fffd}.sh             2  0.30s          ~8.00s                   ~0.00s    88%
+    make                1  1.00s          ~0.09s                   ~0.00s    12%
+    (2 others)          3  0.01s          ~0.00s                   ~0.00s     0%
 
     """
   expect findings(busiest) == """
