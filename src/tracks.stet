@@ -1,0 +1,82 @@
+// Groups the accounts into the rows of the timeline.
+import ./ledger { Account }
+
+// `members` are the ids of the accounts that are drawn on it.
+pub data Track { label: Text, members: List<Size> }
+
+type Branch {
+  program: Text,
+  is_orphan: Bool,
+  parent: Size?,
+  depth: Size,
+  members: List<Size> = [],
+  // This includes the work of the branches below it.
+  work: Int = 0,
+}
+
+// A build may start thousands of compilers, so this has one track for each program below each
+// other, as a flame graph does. Each account has to be at the position that is its id.
+pub fn by_program(accounts: [Account], rows: Size) -> List<Track> {
+  branches = grow_branches(accounts)
+
+  // A branch has no more work than its parent, and comes after it, so its parent is always kept
+  // too.
+  ranked = List.filled_by(branches.size, at => Size(at)).sorted_by(at => -branches[at].work)
+  kept = ranked.first_items(rows).sorted()
+
+  var tracks = List<Track>(), pending = kept.filter(at => branches[at].parent is none).reversed()
+  while pending.pop() is some(next) {
+    tracks.push(Track { label: label(branches[next]), members: branches[next].members })
+    pending.append(kept.filter(at => branches[at].parent == next).reversed())
+  }
+
+  with_others(tracks, ranked[kept.size..].flat_map(at => copy branches[at].members))
+}
+
+fn grow_branches(accounts: [Account]) -> List<Branch> {
+  var branches = List<Branch>(), branch_of = List<Size>()
+  var places = Map<(Size?, Bool, Text), Size>()
+  for account in accounts {
+    program = account.latest.program
+    parent = account.parent.map(id => branch_of[id])
+    is_orphan = parent is none and account.id > 0
+    at: Size = same_program_above(branches, parent, program)
+      else places.get_or_insert((parent, is_orphan, program), branches.size)
+    if at == branches.size {
+      depth = if parent is some(above) { branches[above].depth + 1 } else { 0 }
+      branches.push(Branch { program, is_orphan, parent, depth })
+    }
+
+    branches[at].members.push(account.id)
+    branches[at].work += account.work()
+    branch_of.push(at)
+  }
+
+  for at in reverse 0..branches.size {
+    if branches[at].parent is some(parent) { branches[parent].work += branches[at].work }
+  }
+
+  branches
+}
+
+// Recursive makes share one track, and so do a script and its subshells.
+fn same_program_above(branches: [Branch], parent: Size?, program: Str) -> Size? {
+  var at = try parent
+  while branches[at].program != program { at = try branches[at].parent }
+  at
+}
+
+fn label(branch: Branch) -> Text {
+  var text = "  ".repeat(branch.depth) + branch.program
+  if branch.is_orphan { text.add(" (orphan)") }
+  if branch.members.size > 1 { text.add(" ×{branch.members.size.with_commas()}") }
+  text
+}
+
+fn with_others(take tracks: List<Track>, others: [Size]) -> List<Track> {
+  if not others.is_empty() {
+    tracks.push(Track { label: "({others.size.with_noun("other", "others")})", members: others })
+  }
+
+  tracks
+}
