@@ -8,17 +8,19 @@ import system
 import unix
 import ./report
 import ./runner
+import ./timeline
 
 // Runs a command, and reports where its processor time went.
 data Options {
   every: Pace = 50ms,                // how often to sample
   orphans: runner.Orphans = :leave,  // whether to wait for processes that outlive the command
   rows: Rows = 25,                   // the most rows to show in each part of the report
+  width: timeline.Width?,            // the timeline's width, if not the terminal's
   command: cli.Setting,
   arguments: cli.Rest,
 }
 
-type Rows = Size where it > 0, "has to be at least 1"
+type Rows = Int where it >= 1
 type Pace = Duration where it > 0s, "has to be more than zero"
 
 Options is cli.Cli {
@@ -29,6 +31,13 @@ Options is cli.Cli {
 const own_failure: u8 = 125
 const cannot_run: u8 = 126
 const not_found: u8 = 127
+
+const default_width: timeline.Width = 100
+
+fn terminal_width() -> timeline.Width {
+  :ok(columns, _) = Terminal.size(:error) else return default_width
+  timeline.Width.of(columns) else default_width
+}
 
 fn main() -> u8 {
   options = cli.read<Options>("accountant") catch e { return cli.report(e) }
@@ -47,7 +56,8 @@ fn main() -> u8 {
     }
   }
 
-  io.print_error(report.text(run, options.rows))
+  look = report.Look { rows: options.rows, width: options.width else terminal_width() }
+  io.print_error(report.text(run, look))
 
   // A shell only stops its own script at Ctrl-C if its child has ended by that signal.
   if run.ending == :killed(unix.SignalKind.int.number) { Signals.exit_with_signal(:int) }

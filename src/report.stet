@@ -6,11 +6,24 @@ import ./balance
 import ./programs { Program }
 import ./rollup { tick }
 import ./runner { Run }
+import ./timeline
+import ./tracks
 
-// `rows` is the most programs to list one by one.
-pub fn text(run: Run, rows: Size) -> Text {
-  busiest = programs.of(run.books.accounts())
-  sections = [heading(run), by_program(busiest, rows), findings(busiest), sum(run)]
+// `rows` is the most that each section lists one by one.
+pub data Look { rows: Int, width: timeline.Width }
+
+pub fn text(run: Run, look: Look) -> Text {
+  accounts = run.books.accounts()
+  busiest = programs.of(accounts)
+  rows = tracks.by_program(accounts, look.rows)
+  sections = [
+    heading(run),
+    timeline.draw(accounts, rows, run.books.sampled_at, look.width),
+    by_program(busiest, look.rows),
+    findings(busiest),
+    sum(run),
+  ]
+
   sections.filter(section => not section.is_empty()).join("\n")
 }
 
@@ -29,8 +42,10 @@ fn heading(run: Run) -> Text {
   lines
 }
 
-fn by_program(busiest: [Program], rows: Size) -> Text {
+fn by_program(busiest: [Program], rows: Int) -> Text {
   work = busiest.sum(program => program.work())
+  if work == 0 { return "" }
+
   shown = busiest.partition_point(program => program.work() > 0)
   (listed, others) = (busiest[..min(shown, rows)], busiest[min(shown, rows)..])
   var table: List<List<Text>> = [

@@ -16,7 +16,7 @@ type Branch {
 
 // A build may start thousands of compilers, so this has one track for each program below each
 // other, as a flame graph does. Each account has to be at the position that is its id.
-pub fn by_program(accounts: [Account], rows: Size) -> List<Track> {
+pub fn by_program(accounts: [Account], rows: Int) -> List<Track> {
   branches = grow_branches(accounts)
 
   // A branch has no more work than its parent, and comes after it, so its parent is always kept

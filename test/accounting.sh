@@ -13,6 +13,7 @@ expect_between "the compiler's estimate" "$(amount 'compiler +1 ' 2)" 0 0
 
 # A helper that's caught just after the fork still has the script's name, so the count varies.
 expect_between "the script's estimate" "$(amount 'script +[0-9]+ ' 2)" 95 200
+expect_line err '^    \(estimated\) +.*(░|▒|▓).* ~[0-9.]+s$'
 expect_line err '^script spent an estimated ~'
 
 # At this pace, many processes exit halfway through a sample.

@@ -1,0 +1,125 @@
+// Draws who ran when, as text.
+import printf
+import unicode
+import ./amounts { estimate, time }
+import ./ledger { Account }
+import ./rollup { tick }
+import ./tracks { Track }
+
+// What a track did in one column's time. The amounts are the average number of processors in use.
+data Cell { is_alive: Bool = false, seen: F64 = 0.0, estimated: F64 = 0.0 }
+
+const bars: List<Text> = ["▁", "▂", "▃", "▄", "▅", "▆", "▇", "█"]
+const shades: List<Text> = ["░", "▒", "▓"]
+
+// The labels get up to a third of the width, and the totals this much.
+const total_columns = 11
+
+// The narrowest that leaves room for a label, a total and a picture.
+pub type Width = Int where 50 <= it <= 10_000, "has to be from 50 to 10,000"
+
+pub fn draw(accounts: [Account], rows: [Track], length: Duration, width: Width) -> Text {
+  if accounts.is_empty() or length == 0s { return "" }
+
+  labels = rows.map(track => printf.replace_control_chars(track.label))
+  widths = labels.map(label => max(unicode.display_width(label), estimate_label(label).size))
+  widest = widths.max() else 0
+  label_columns = min(widest, width / 3)
+  columns = width - label_columns - total_columns - 1
+  cells = rows.map(track => cells_of(track, accounts, length, columns))
+
+  // Every row has the same scale, so that they can be compared.
+  var full = 1.0
+  for row in cells {
+    for cell in row { full = max(full, max(cell.seen, cell.estimated).round()) }
+  }
+
+  var text = line("TIMELINE", label_columns, axis(length, columns), "")
+  for at, track in rows {
+    seen = tick * track.members.sum(id => accounts[id].seen())
+    picture = cells[at].map(cell => seen_mark(cell, full)).join("")
+    text.add(line(labels[at], label_columns, picture, time(seen)))
+
+    estimated = tick * track.members.sum(id => accounts[id].estimated)
+    if estimated > 0s {
+      shading = cells[at].map(cell => mark(shades, cell.estimated, full) else " ").join("")
+      text.add(line(estimate_label(labels[at]), label_columns, shading, estimate(estimated)))
+    }
+  }
+
+  processors = full.to_int_clamped(1, Int.max_value()).with_noun("processor", "processors")
+  text + "· alive   ▁▄█ seen working   ░▒▓ estimated work below it   █ and ▓ are {processors}\n"
+}
+
+fn estimate_label(label: Str) -> Text {
+  " ".repeat(label.size - label.trim_start().size) + "  (estimated)"
+}
+
+fn line(label: Str, label_columns: Int, picture: Str, total: Str) -> Text {
+  row = "{unicode.fit(label, label_columns)} {picture}{total.pad_start(total_columns)}"
+  "{row.trim_end()}\n"
+}
+
+fn seen_mark(cell: Cell, full: F64) -> Text {
+  mark(bars, cell.seen, full) else if cell.is_alive { "·" } else { " " }
+}
+
+// Any work at all gets a mark.
+fn mark(marks: [Text], amount: F64, full: F64) -> Text? {
+  if amount <= 0.0 { return none }
+  marks[(amount / full * F64(marks.size)).ceil().to_int_clamped(1, marks.size) - 1]
+}
+
+fn cells_of(track: Track, accounts: [Account], length: Duration, columns: Int) -> List<Cell> {
+  var cells = List.filled(columns, Cell {})
+  column_seconds = length.float_seconds() / F64(columns)
+  processors_per_tick = tick.float_seconds() / column_seconds
+  for id in track.members {
+    account = accounts[id]
+    spread(account.latest.started, account.until, column_seconds, columns, (column, _) => {
+      cells[column].is_alive = true
+    })
+
+    for burst in account.bursts {
+      spread(burst.from, burst.to, column_seconds, columns, (column, part) => {
+        cells[column].seen += F64(burst.seen) * part * processors_per_tick
+        cells[column].estimated += F64(burst.estimated) * part * processors_per_tick
+      })
+    }
+  }
+
+  cells
+}
+
+// Calls `add` for each column that a stretch of time touches, with the part of it that's there.
+fn spread(from: Duration, to: Duration, column_seconds: F64, columns: Int, add: fn(Int, F64)) {
+  (start, end) = (from.float_seconds() / column_seconds, to.float_seconds() / column_seconds)
+  first = start.floor().to_int_clamped(0, columns - 1)
+  last = (end.ceil() - 1.0).to_int_clamped(first, columns - 1)
+  if first == last { return add(first, 1.0) }
+
+  for column in first..=last {
+    add(column, (min(end, F64(column + 1)) - max(start, F64(column))) / (end - start))
+  }
+}
+
+const round_steps_ms = [10, 20, 50, 100, 200, 500, 1000, 2000, 5000, 10_000, 30_000, 60_000]
+const five_minutes = 300_000
+
+const axis_spacing = 10
+
+// Marks round times, each in the column that it falls in.
+fn axis(length: Duration, columns: Int) -> Text {
+  shortest = (length * axis_spacing / columns).ms()
+  step =
+    1ms * (round_steps_ms.first_where(ms => ms >= shortest) else shortest.round_up(five_minutes))
+
+  var text = "", moment = 0s
+  loop {
+    column = Int(i128(moment.micros()) * columns / length.micros())
+    label = if step >= 1m and moment > 0s { "|{moment.seconds() / 60}m" } else { "|{moment}" }
+    if column + label.size > columns { return text }
+    if column >= text.size { text = text.pad_end(column) + label }
+    moment += step
+  }
+}

@@ -1,0 +1,65 @@
+import ./ledger { Ledger, Sample, Sighting }
+import ./rollup { Ticks, Times }
+
+// A script runs tiny helpers for 10 seconds, and then a compiler works for 10 more.
+fn build() -> Ledger {
+  make = Sighting { pid: 5, parent_pid: 1, program: "make" }
+  script = Sighting {
+    pid: 6,
+    parent_pid: 5,
+    program: "gen\n.sh",
+    times: Times { own: 100, children: 900 },
+  }
+
+  compiler = Sighting {
+    pid: 7,
+    parent_pid: 5,
+    program: "cc1",
+    started: 10s,
+    times: Times { own: 2000 },
+  }
+
+  var books = Ledger.new()
+  books.record(Sample { at: 10s, newcomers: [make, script] })
+  books.record(Sample {
+    at: 20s,
+    known: [Sighting { ..make, times: Times { children: 1000 } }, none],
+    newcomers: [compiler],
+  })
+
+  books
+}
+
+test "estimates get a row and a look of their own" {
+  accounts = build().accounts()
+  expect draw(accounts, tracks.by_program(accounts, 9), 20s, 59) == """
+    TIMELINE        |0s             |10s
+    make            ································      0.00s
+      gen\u{fffd}.sh       ▁▁▁▁▁▁▁▁▁▁▁▁▁▁▁▁                      1.00s
+        (estimated) ▒▒▒▒▒▒▒▒▒▒▒▒▒▒▒▒                     ~9.00s
+      cc1                           ████████████████     20.00s
+    · alive   ▁▄█ seen working   ░▒▓ estimated work below it   █ and ▓ are 2 processors
+
+    """
+}
+
+test "all of a stretch of time is drawn, and inside the picture" (from: u16, to: u16, columns: u8) {
+  count = Int(columns) + 1
+  var drawn = 0.0
+  spread(1ms * from, 1ms * to, 65.535 / F64(count), count, (column, part) => {
+    expect 0 <= column < count and part >= 0.0
+    drawn += part
+  })
+
+  expect (drawn - 1.0).abs() < 1e-6
+}
+
+test "rows fit the width, however long the build is" (width: Width, extra_seconds: u32) {
+  accounts = build().accounts()
+  lines = draw(accounts, tracks.by_program(accounts, 9), 20s + 1s * extra_seconds, width)
+  for row in lines.lines().first_items(5) { expect unicode.display_width(row) <= width }
+}
+
+expect axis(20m, 40) == "|0s       |5m       |10m      |15m"
+expect axis(1ms, 40) == "|0s"
+expect axis(24h * 365 * 114, 2599).starts_with("|0s")
