@@ -9,13 +9,15 @@ import unix
 import ./report
 import ./runner
 import ./timeline
+import ./tracks
 
 // Runs a command, and reports where its processor time went.
 data Options {
-  every: Pace = 50ms,                // how often to sample
-  orphans: runner.Orphans = :leave,  // whether to wait for processes that outlive the command
-  rows: Rows = 25,                   // the most rows to show in each part of the report
-  width: timeline.Width?,            // the timeline's width, if not the terminal's
+  every: Pace = 50ms,                     // how often to sample
+  orphans: runner.Orphans = :leave,       // whether to wait for processes that outlive the command
+  timeline: tracks.Grouping = :programs,  // what the timeline has a row for
+  rows: Rows = 25,                        // the most rows to show in each part of the report
+  width: timeline.Width?,                 // the timeline's width, if not the terminal's
   command: cli.Setting,
   arguments: cli.Rest,
 }
@@ -24,7 +26,11 @@ type Rows = Int where it >= 1
 type Pace = Duration where it > 0s, "has to be more than zero"
 
 Options is cli.Cli {
-  every as "--every TIME", orphans as "--orphans", command as "COMMAND", arguments as "ARGUMENT"
+  every as "--every TIME",
+  orphans as "--orphans",
+  timeline as "--timeline",
+  command as "COMMAND",
+  arguments as "ARGUMENT"
 }
 
 // These are the codes that env and time use, since a command seldom does.
@@ -56,7 +62,12 @@ fn main() -> u8 {
     }
   }
 
-  look = report.Look { rows: options.rows, width: options.width else terminal_width() }
+  look = report.Look {
+    grouping: options.timeline,
+    rows: options.rows,
+    width: options.width else terminal_width(),
+  }
+
   io.print_error(report.text(run, look))
 
   // A shell only stops its own script at Ctrl-C if its child has ended by that signal.

@@ -10,15 +10,20 @@ import ./timeline
 import ./tracks
 
 // `rows` is the most that each section lists one by one.
-pub data Look { rows: Int, width: timeline.Width }
+pub data Look { grouping: tracks.Grouping, rows: Int, width: timeline.Width }
 
 pub fn text(run: Run, look: Look) -> Text {
   accounts = run.books.accounts()
   busiest = programs.of(accounts)
-  rows = tracks.by_program(accounts, look.rows)
+  rows = match look.grouping {
+    :programs => tracks.by_program(accounts, look.rows)
+    :processes => tracks.by_process(accounts, look.rows)
+  }
+
   sections = [
     heading(run),
     timeline.draw(accounts, rows, run.books.sampled_at, look.width),
+    command_lines(rows),
     by_program(busiest, look.rows),
     findings(busiest),
     sum(run),
@@ -40,6 +45,12 @@ fn heading(run: Run) -> Text {
   lines.add("at a cost of {time(run.own_usage)}.\n")
   if run.trouble is some(why) { lines.add("Some readings were missed: {why}\n") }
   lines
+}
+
+fn command_lines(rows: [tracks.Track]) -> Text {
+  known = rows.filter(track => not track.detail.is_empty())
+  if known.is_empty() { return "" }
+  "COMMAND LINES\n{unicode.format_table(known.map(track => [track.label, track.detail]), [])}"
 }
 
 fn by_program(busiest: [Program], rows: Int) -> Text {

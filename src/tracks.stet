@@ -1,8 +1,10 @@
 // Groups the accounts into the rows of the timeline.
 import ./ledger { Account }
 
-// `members` are the ids of the accounts that are drawn on it.
-pub data Track { label: Text, members: List<Size> }
+pub type Grouping = programs | processes
+
+// `members` are the ids of the accounts that are drawn on it. `detail` is too long for a label.
+pub data Track { label: Text, members: List<Size>, detail: Text = "" }
 
 type Branch {
   program: Text,
@@ -71,6 +73,18 @@ fn label(branch: Branch) -> Text {
   if branch.is_orphan { text.add(" (orphan)") }
   if branch.members.size > 1 { text.add(" ×{branch.members.size.with_commas()}") }
   text
+}
+
+// Has a track for each of the busiest processes, in the order that they were found.
+pub fn by_process(accounts: [Account], rows: Int) -> List<Track> {
+  ranked = accounts.map(account => account.id).sorted_by(id => -accounts[id].work())
+  kept = ranked.first_items(rows).sorted()
+  tracks = kept.map(id => {
+    process = accounts[id].latest
+    Track { label: "{process.pid} {process.program}", members: [id], detail: process.command_line }
+  })
+
+  with_others(tracks, ranked[kept.size..])
 }
 
 fn with_others(take tracks: List<Track>, others: [Size]) -> List<Track> {

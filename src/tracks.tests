@@ -32,10 +32,14 @@ expect labels(by_program(build(), 9))
 
 expect labels(by_program(build(), 3)) == ["make ×2", "  gcc ×2", "    cc1 ×2", "(2 others)"]
 
+expect labels(by_process(build(), 3)) == ["15 cc1", "16 cc1", "17 make", "(5 others)"]
+
 test "every process is on exactly one track" (processes: List<(u8, u8, u8)>, rows: u8) {
   accounts = accounts_of(
     processes.map(((name, parent, own)) => ("{name % 4}", 9 + Int(parent % 8), Ticks(own)))
   )
-  drawn = by_program(accounts, rows % 8).flat_map(track => copy track.members)
-  expect drawn.sorted() == accounts.map(account => account.id)
+  for tracks in [by_program(accounts, rows % 8), by_process(accounts, rows % 8)] {
+    expect tracks.flat_map(track => copy track.members).sorted()
+      == accounts.map(account => account.id)
+  }
 }

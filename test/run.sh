@@ -21,3 +21,8 @@ expect_exit 126 "$PROGRAM" ./plain
 expect_exit 2 "$PROGRAM"
 expect_exit 0 "$PROGRAM" --help
 expect_line out usage
+
+# A process is listed with the command line that it ended with.
+expect_exit 0 "$PROGRAM" --timeline processes sh -c 'sleep 0.3; exec sleep 0.5'
+expect_line err '^[0-9]+ sleep .*·.* 0\.[0-9]+s$'
+expect_line err '^[0-9]+ sleep +sleep 0\.5$'
