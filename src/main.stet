@@ -18,6 +18,7 @@ data Options {
   timeline: tracks.Grouping = :programs,  // what the timeline has a row for
   rows: Rows = 25,                        // the most rows to show in each part of the report
   width: timeline.Width?,                 // the timeline's width, if not the terminal's
+  out: cli.File?,                         // where to save the report, in place of standard error
   command: cli.Setting,
   arguments: cli.Rest,
 }
@@ -29,6 +30,7 @@ Options is cli.Cli {
   every as "--every TIME",
   orphans as "--orphans",
   timeline as "--timeline",
+  out as "-o --out FILE",
   command as "COMMAND",
   arguments as "ARGUMENT"
 }
@@ -43,6 +45,22 @@ const default_width: timeline.Width = 100
 fn terminal_width() -> timeline.Width {
   :ok(columns, _) = Terminal.size(:error) else return default_width
   timeline.Width.of(columns) else default_width
+}
+
+// Standard output belongs to the command. A report may have taken an hour to make, so if it can't
+// be saved, it's printed instead, and this returns false.
+fn deliver(text: Str, out: Path?) -> Bool {
+  if out is none {
+    io.print_error("\n{text.trim_end()}")
+    return true
+  }
+
+  io.save_or_print(out, add => add(text)) catch e {
+    io.print_error("\n{text}\naccountant: the report wasn't saved: {e}")
+    return false
+  }
+
+  true
 }
 
 fn main() -> u8 {
@@ -68,9 +86,9 @@ fn main() -> u8 {
     width: options.width else terminal_width(),
   }
 
-  io.print_error(report.text(run, look))
+  is_delivered = deliver(report.text(run, look), options.out?.path())
 
   // A shell only stops its own script at Ctrl-C if its child has ended by that signal.
   if run.ending == :killed(unix.SignalKind.int.number) { Signals.exit_with_signal(:int) }
-  run.ending.code()
+  if run.ending == :exited(0) and not is_delivered { own_failure } else { run.ending.code() }
 }

@@ -26,3 +26,12 @@ expect_line out usage
 expect_exit 0 "$PROGRAM" --timeline processes sh -c 'sleep 0.3; exec sleep 0.5'
 expect_line err '^[0-9]+ sleep .*·.* 0\.[0-9]+s$'
 expect_line err '^[0-9]+ sleep +sleep 0\.5$'
+
+expect_exit 0 "$PROGRAM" -o report true
+expect_line report 'Reported at exit'
+[ ! -s err ]
+
+# A report that can't be saved isn't lost, and doesn't hide the command's failure.
+expect_exit 125 "$PROGRAM" -o missing/report true
+expect_line err 'Reported at exit'
+expect_exit 1 "$PROGRAM" -o missing/report false
