@@ -26,9 +26,20 @@ pub port Procfs {
   since_boot() -> Duration
 }
 
-pub type Kernel { watched: Map<Int, io.File> = Map() }
+pub type Kernel { watched: Map<Int, io.File> = Map(), max_watched: Int }
 
-pub fn Kernel.new() -> Kernel { Kernel {} }
+// Starting the command, listing children and waiting for orphans need descriptors too. If zombies
+// held them all, none could ever be freed.
+const spare_descriptors = 16
+
+pub fn Kernel.new() -> Kernel {
+  :ok(limit, _) = Process.resource_limit(:files) else panic("a process can read its own limits")
+  in_use = io.list_names("/proc/{Process.pid()}/fd") catch e {
+    fail Unreadable { message: e.unquoted() }
+  }
+
+  Kernel { max_watched: limit - in_use.size - spare_descriptors }
+}
 
 // A stat line has 52 numbers and a short name. A linker's arguments can run to megabytes, and the
 // first of them are enough to recognize it by.
@@ -75,6 +86,10 @@ fn list_children(pid: Int, has_threads: Bool) -> List<Int> {
 
 pub Kernel is Procfs {
   fn watch(edit self, pid: Int) -> Bool {
+    if @watched.size >= @max_watched {
+      fail Unreadable { message: "there were too many processes for the limit on open files" }
+    }
+
     @watched[pid] = unless_gone(() => io.open("/proc/{pid}/stat")) else return false
     true
   }

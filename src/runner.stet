@@ -84,7 +84,7 @@ fn collect(child: exec.Child) -> (Ending, Duration) {
 fn prepare() -> List<Int> {
   pid = Process.pid()
   _ = io.read("/proc/{pid}/task/{pid}/children") catch e {
-    fail CannotStart.cannot_sample("it needs /proc, with CONFIG_PROC_CHILDREN: {e.unquoted()}")
+    fail CannotStart.cannot_sample("it needs a kernel with CONFIG_PROC_CHILDREN: {e.unquoted()}")
   }
 
   if Exec.adopt_orphans() is :failed(reason) {
@@ -98,7 +98,11 @@ fn prepare() -> List<Int> {
 }
 
 pub fn run(program: Setting, arguments: [Text], pace: Duration, orphans: Orphans) -> Run {
-  with Procfs = Kernel.new() {
+  kernel = Kernel.new() catch e {
+    fail CannotStart.cannot_sample("it needs /proc: {e.message}")
+  }
+
+  with Procfs = take kernel {
     strangers = prepare()
     var runner = Runner {
       pace,
@@ -155,8 +159,9 @@ fn Runner.follow(edit self, command: exec.Child, signals: SignalQueue) -> Run {
 
 fn Runner.wait_for_orphans(edit self, signals: SignalQueue) {
   while not @books.open.is_empty() {
+    // Closing the last accounts needn't wait for a slow pace.
     is_running = @books.open.any(account => not account.latest.has_exited)
-    if signals.next(if is_running { @time_to_next_sample() } else { 0s }) is not none { return }
+    if signals.next(if is_running { @time_to_next_sample() } else { 1ms }) is not none { return }
     @sample()
   }
 }

@@ -20,3 +20,12 @@ if grep 'Less' err; then exit 1; fi
 expect_exit 0 timeout 10 sh -c 'sleep 20 & echo $! > stranger; exec "$0" --orphans wait true' "$PROGRAM"
 kill "$(cat stranger)"
 expect_line err 'saw 1 process,'
+
+# There are more orphans than files to watch them with. Those that are left out are still collected.
+(
+  ulimit -n 40
+  expect_exit 0 timeout 20 "$PROGRAM" --orphans wait sh -c 'for i in $(seq 100); do (sleep 1 &); done'
+)
+expect_line err 'Some readings were missed: .* open files'
+expect_balanced 101
+if grep 'Less' err; then exit 1; fi
