@@ -57,6 +57,7 @@ fn start(program: Setting, arguments: [Text]) -> exec.Child {
     error: :inherit,
     group: :inherit,
     passes_inherited_fds: true,
+    env: stet_variables(),
   }
 
   match exec.start(exec.any_program(program, arguments), options) {
@@ -65,6 +66,13 @@ fn start(program: Setting, arguments: [Text]) -> exec.Child {
     :failed(:missing) => fail CannotStart.missing
     :failed(reason) => fail CannotStart.failed(reason)
   }
+}
+
+// A child only gets these if they're named, and the build may be of a Stet program.
+fn stet_variables() -> List<exec.Variable> {
+  Env.names().filter(name => name.starts_with("STET_")).filter_map(name => {
+    exec.Variable { name: system.any_setting(name), value: copy Str(try Env.get_any(name)) }
+  })
 }
 
 // Waits for a child that has already exited.

@@ -13,6 +13,9 @@ echo in | GREETING=hello "$PROGRAM" sh -c 'cat; echo "$GREETING $1"; echo three 
 printf 'in\nhello --help\n' | diff - out
 expect_line three three
 
+expect_exit 0 env STET_EXAMPLE=kept "$PROGRAM" printenv STET_EXAMPLE
+expect_line out kept
+
 expect_exit 127 "$PROGRAM" ./missing
 expect_line err 'command not found'
 touch plain
