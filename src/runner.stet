@@ -194,4 +194,7 @@ fn Runner.sample(edit self) {
   @next_sample = began + max(@pace, (Clock.monotonic() - began) * 2)
 }
 
-fn Runner.time_to_next_sample(self) -> Duration { max(@next_sample - Clock.monotonic(), 0s) }
+// A wait for a signal counts whole milliseconds, and would return at once if given less.
+fn Runner.time_to_next_sample(self) -> Duration {
+  1ms * max(@next_sample - Clock.monotonic(), 0s).micros().ceil_div(1000)
+}

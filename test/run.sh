@@ -38,3 +38,7 @@ expect_line report 'Reported at exit'
 expect_exit 125 "$PROGRAM" -o missing/report true
 expect_line err 'Reported at exit'
 expect_exit 1 "$PROGRAM" -o missing/report false
+
+# No pace makes the accountant spin.
+expect_exit 0 "$PROGRAM" --every 1us sleep 0.3
+expect_line err ' [0-9]{1,3} samples saw'
