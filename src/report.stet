@@ -98,7 +98,7 @@ fn findings(busiest: [Program]) -> Text {
     lines.add(
       "{name} spent an estimated {estimate(unseen)}, {percent(unseen, work)} of all the work,"
     )
-    lines.add(" on children too brief to be seen.\n")
+    lines.add(" on children too brief to measure.\n")
 
     commonest = program.glimpsed.entry_list().sorted_by(entry => -entry.value)
     examples = commonest.first_items(4).map(entry => "{entry.key} ×{entry.value}").join(", ")

@@ -71,7 +71,7 @@ test "a script's runs are added up, and its glimpsed helpers are named" {
 
     """
   expect findings(busiest) == """
-    gen\u{fffd}.sh spent an estimated ~8.00s, 85% of all the work, on children too brief to be seen.
+    gen\u{fffd}.sh spent an estimated ~8.00s, 85% of all the work, on children too brief to measure.
       Samples glimpsed sed ×2, cut ×1.
 
     """

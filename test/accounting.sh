@@ -33,3 +33,8 @@ if grep 'Less' err; then exit 1; fi
 expect_exit 0 "$PROGRAM" ./workload orphaning
 expect_balanced 2
 expect_between "the orphan's usage" "$(amount '  by its orphans')" 49 60
+
+expect_exit 0 "$PROGRAM" ./workload crowd
+expect_balanced
+expect_line err ' saw [12],[0-9]{3} processes'
+if grep 'Less' err; then exit 1; fi

@@ -122,6 +122,13 @@ static void reusing(void) {
   if (pid != first.si_pid) exit(3);
 }
 
+// Thousands of processes are alive at once, and exit steadily while they're being sampled.
+static void crowd(void) {
+  for (int i = 0; i < 2000; i++) {
+    if (child("sleeper")) { usleep(2000000 + 500 * i); _exit(0); }
+  }
+}
+
 int main(int count, char **words) {
   if (count != 2) return 2;
   else if (!strcmp(words[1], "mixed")) mixed();
@@ -131,6 +138,7 @@ int main(int count, char **words) {
   else if (!strcmp(words[1], "orphaning")) orphaning();
   else if (!strcmp(words[1], "daemonizing")) daemonizing();
   else if (!strcmp(words[1], "reusing")) reusing();
+  else if (!strcmp(words[1], "crowd")) crowd();
   else if (!strcmp(words[1], "second")) { burn(600); linger(); }
   else return 2;
   wait_for_all();
