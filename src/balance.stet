@@ -14,6 +14,9 @@ pub data Balance {
 }
 
 pub fn of(books: Ledger, reported: Duration) -> Balance {
+  // Nothing but the usage at exit decides the remainder, so no estimate is stretched to fit it.
+  claim result.unexplained == reported - tick * books.collected
+
   seen = books.open.sum(account => account.seen()) + books.closed.sum(account => account.seen())
   estimated =
     books.open.sum(account => account.estimated) + books.closed.sum(account => account.estimated)
