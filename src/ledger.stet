@@ -148,11 +148,7 @@ fn steps_to(open: [Account], known: [Sighting?]) -> List<Step> {
 
   var steps = List<Step>(), positions = Map<Int, Size>()
   for at, account in open {
-    invariant steps.size == at and rollup.is_ancestors_first(steps)
     invariant every _, position in positions { position < at }
-    invariant every i in 0..at {
-      steps[i].before == open[i].latest.times and (steps[i].after is none) == (known[i] is none)
-    }
 
     before = account.latest.times
     steps.push(Step {

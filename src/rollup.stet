@@ -77,12 +77,10 @@ pub fn roll_up(steps: [Step]) -> List<Share> {
   var shares = steps.map(step => Share { parent: step.parent })
   var arriving = List.filled(steps.size, 0)
   for at, step in reverse steps {
-    invariant shares.size == steps.size and arriving.size == steps.size
     invariant every i in 0..steps.size {
       arriving[i] >= 0 and arriving[i] == passed_to(shares, Size(i))
     }
 
-    invariant every i in 0..at { shares[i] == Share { parent: steps[i].parent } }
     invariant every i in at..steps.size {
       fits(steps[i], arriving[i], shares[i]) and (shares[i].unseen == 0 or shares[i].passed_up == 0)
     }

@@ -19,14 +19,18 @@ pub proof fn no_work_is_counted_twice(steps: [Step], truth: [Share]) {
   claim if loses_nothing(steps, truth) { new_work(roll_up(steps)) == new_work(truth) }
 
   ours = roll_up(steps)
+
+  // Both stories balance against the same readings, so they differ only in what leaves at the top.
   balances(steps, ours)
+
+  // The prover finds this one by itself, but it's the other half of the argument.
   balances(steps, truth)
+
+  // And ours lets the least leave.
   passes_up_least(steps, ours, truth, 0)
   passed_to_is_ordered(ours, truth, none)
   if loses_nothing(steps, truth) {
-    prove every at in 0..steps.size { passed_to(ours, Size(at)) >= 0 } by {
-      passed_to_is_not_negative(ours, Size(at))
-    }
+    prove every at in 0..steps.size { passed_to(ours, Size(at)) >= 0 }
 
     passed_to_is_ordered(truth, ours, none)
   }
@@ -56,14 +60,7 @@ proof fn balances_so_far(steps: [Step], story: [Share], count: Size) {
   claim new_work(story[..count]) + passed_to_first(story, count)
     == steps[..count].sum(step => change(step)) + story[..count].sum(share => share.passed_up)
 
-  if count > 0 {
-    balances_so_far(steps, story, count - 1)
-    one_more_parent(story, count - 1)
-  }
-}
-
-proof fn one_more_parent(story: [Share], at: Size) {
-  claim passed_to_first(story, at + 1) == passed_to_first(story, at) + passed_to(story, at)
+  if count > 0 { balances_so_far(steps, story, count - 1) }
 }
 
 proof fn all_is_passed_somewhere(story: [Share], count: Int) {
@@ -83,10 +80,7 @@ proof fn passes_up_least(steps: [Step], ours: [Share], truth: [Share], from: Siz
   claim every at in from..steps.size { ours[at].passed_up <= truth[at].passed_up }
   decreases steps.size - from
 
-  if from < steps.size {
-    passes_up_least(steps, ours, truth, from + 1)
-    passed_to_is_ordered(ours, truth, from)
-  }
+  if from < steps.size { passes_up_least(steps, ours, truth, from + 1) }
 }
 
 proof fn passed_to_is_ordered(less: [Share], more: [Share], parent: Size?) {
@@ -101,9 +95,4 @@ proof fn passed_to_is_ordered(less: [Share], more: [Share], parent: Size?) {
   if less.size > 0 {
     passed_to_is_ordered(less[..less.size - 1], more[..more.size - 1], parent)
   }
-}
-
-proof fn passed_to_is_not_negative(story: [Share], parent: Size?) {
-  require every share in story { share.passed_up >= 0 }
-  claim passed_to(story, parent) >= 0
 }
