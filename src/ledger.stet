@@ -1,4 +1,6 @@
 // Keeps an account for each process that was seen, and brings them up to date at each sample.
+part ledger_proofs
+
 import ./rollup { Share, Step, Ticks, Times }
 
 // What a sample found out about one process. Moments are counted from the start of the run.
@@ -76,6 +78,20 @@ pub fn Ledger.accounts(self) -> List<Account> { (@open + @closed).sorted_by(acco
 pub fn Ledger.record(edit self, sample: Sample) {
   require sample.known.size == @open.size
 
+  // No work is counted twice. Whatever really happened since the last sample, the books are charged
+  // no more than was done. Unless the kernel threw counted time away, they're charged just as much,
+  // and nothing is set aside as never waited for.
+  claim every tree: [Step], truth: [Share] {
+    if describes(tree, old @open, sample.known) and rollup.could_have_happened(tree, truth) {
+      done = rollup.new_work(truth) + newcomers_work(sample.newcomers)
+      charged = @all_work() - (old self).all_work()
+      charged <= done
+        and if rollup.loses_nothing(tree, truth) {
+          charged == done and @discarded == old @discarded
+        }
+    }
+  }
+
   // An account that was closed never changes again, whoever gets its process number.
   claim @closed.size >= old @closed.size and identical(@closed[..old @closed.size], old @closed)
   claim @open.size + @closed.size == old (@open.size + @closed.size) + sample.newcomers.size
@@ -83,6 +99,7 @@ pub fn Ledger.record(edit self, sample: Sample) {
   steps = steps_to(@open, sample.known)
   shares = rollup.roll_up(steps)
   proof rollup.balances(steps, shares)
+  proof no_story_has_less_work(@open, sample.known, steps, shares)
   allowances = last_moment_allowances(@open, steps)
 
   spec before = @open
@@ -99,6 +116,9 @@ pub fn Ledger.record(edit self, sample: Sample) {
       == rollup.new_work(shares[..at])
         - steps[..at].sum(step => rollup.change(step))
         - rollup.passed_to(shares[..at], none)
+    invariant work_of(@open) + work_of(before[at..]) + work_of(@closed)
+      == (old self).all_work() + rollup.new_work(shares[..at])
+    invariant @discarded == old @discarded or not rollup.loses_nothing(steps, shares)
 
     share = shares[at]
     if sample.known[at] is some(sighting) and steps[at].after is some(times) {
@@ -121,6 +141,7 @@ pub fn Ledger.record(edit self, sample: Sample) {
 fn Ledger.admit(edit self, newcomers: [Sighting], now: Duration) {
   claim identical(self, Ledger { ..old self, open: @open })
   claim @open.size == old @open.size + newcomers.size
+  claim work_of(@open) == work_of(old @open) + newcomers_work(newcomers)
 
   var ids = Map.of(@open, account => (account.latest.pid, account.id))
   for sighting in newcomers {
@@ -142,13 +163,11 @@ fn Ledger.admit(edit self, newcomers: [Sighting], now: Duration) {
 fn steps_to(open: [Account], known: [Sighting?]) -> List<Step> {
   require known.size == open.size
   claim result.size == open.size and rollup.is_ancestors_first(result)
-  claim every at in 0..open.size {
-    result[at].before == open[at].latest.times and (result[at].after is none) == (known[at] is none)
-  }
+  claim describes(result, open, known)
 
   var steps = List<Step>(), positions = Map<Int, Size>()
   for at, account in open {
-    invariant every _, position in positions { position < at }
+    invariant every pid: Int { positions.get(pid) == holder(open[..at], pid) }
 
     before = account.latest.times
     steps.push(Step {

@@ -4,7 +4,7 @@ part of rollup
 pub spec fn new_work(story: [Share]) -> Int { story.sum(share => share.seen + share.unseen) }
 
 // Whether all the counted time stayed in the tree, apart from what ended at the top.
-spec fn loses_nothing(steps: [Step], story: [Share]) -> Bool {
+pub spec fn loses_nothing(steps: [Step], story: [Share]) -> Bool {
   every at in 0..min(steps.size, story.size) {
     if steps[at].parent is none {
       story[at].passed_up == if steps[at].after is none { -change(steps[at]) } else { 0 }
@@ -17,6 +17,7 @@ pub proof fn no_work_is_counted_twice(steps: [Step], truth: [Share]) {
   require is_ancestors_first(steps), could_have_happened(steps, truth)
   claim new_work(roll_up(steps)) <= new_work(truth)
   claim if loses_nothing(steps, truth) { new_work(roll_up(steps)) == new_work(truth) }
+  claim if loses_nothing(steps, truth) { loses_nothing(steps, roll_up(steps)) }
 
   ours = roll_up(steps)
 

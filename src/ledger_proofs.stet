@@ -1,0 +1,49 @@
+// Ties the ledger's samples to the tree that rollup's proof is about.
+part of ledger
+
+// The position of the account whose process has this number.
+spec fn holder(accounts: [Account], pid: Int) -> Int? {
+  accounts.find_last_where(account => account.latest.pid == pid)
+}
+
+// Whether `steps` has each open account's parent, and its readings before and after a sample. A
+// counter that seems to have gone backward has stood still.
+spec fn describes(steps: [Step], open: [Account], known: [Sighting?]) -> Bool {
+  steps.size == open.size and known.size == open.size and every at in 0..open.size {
+    before = open[at].latest.times
+    steps[at].parent == holder(open[..at], open[at].latest.parent_pid)
+      and steps[at].before == before
+      and match known[at] {
+        none => steps[at].after is none
+        some(now) => steps[at].after is some(after)
+          and after.own == max(before.own, now.times.own)
+          and after.children == max(before.children, now.times.children)
+      }
+  }
+}
+
+spec fn Ledger.all_work(self) -> Int { work_of(@open) + work_of(@closed) }
+
+// None of a new process's time has been counted, and nor has any of its children's.
+spec fn newcomers_work(newcomers: [Sighting]) -> Int {
+  newcomers.sum(sighting => sighting.times.own + sighting.times.children)
+}
+
+// Only one tree describes the readings, so rollup's proof covers every story that fits them.
+proof fn no_story_has_less_work(open: [Account], known: [Sighting?], steps: [Step], ours: [Share]) {
+  require describes(steps, open, known), rollup.is_ancestors_first(steps)
+  require ours == rollup.roll_up(steps)
+  claim every tree: [Step], truth: [Share] {
+    if describes(tree, open, known) and rollup.could_have_happened(tree, truth) {
+      rollup.new_work(ours) <= rollup.new_work(truth)
+        and if rollup.loses_nothing(tree, truth) {
+          rollup.new_work(ours) == rollup.new_work(truth) and rollup.loses_nothing(steps, ours)
+        }
+    }
+  } by {
+    if describes(tree, open, known) and rollup.could_have_happened(tree, truth) {
+      prove tree == steps
+      rollup.no_work_is_counted_twice(steps, truth)
+    }
+  }
+}
