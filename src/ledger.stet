@@ -44,6 +44,9 @@ pub type Account {
 }
   // No process is charged for more unseen work than its own total for its children shows.
   claim @last_moments <= @estimated <= @latest.times.children
+  // The timeline is drawn from the bursts, which have each tick once, as seen or as estimated.
+  claim @bursts.sum(burst => burst.seen) == @latest.times.own
+  claim @bursts.sum(burst => burst.estimated) == @estimated
 
 pub fn Account.seen(self) -> Ticks { @latest.times.own }
 pub fn Account.work(self) -> Int { @seen() + @estimated }
@@ -61,6 +64,7 @@ pub type Ledger {
 }
   // Each tick that was charged is in just one of the kernel's totals, or was thrown away by it.
   claim work_of(@open) + work_of(@closed) == totals_of(@open) + @collected + @discarded
+  claim @collected >= 0 and @discarded >= 0
 
 spec fn work_of(accounts: [Account]) -> Int {
   accounts.sum(account => account.latest.times.own + account.estimated)
@@ -92,6 +96,22 @@ pub fn Ledger.record(edit self, sample: Sample) {
     }
   }
 
+  // Each process that's still there keeps its own account, which is charged only for what its own
+  // readings show. The accounts of those that have gone are closed as they stood.
+  claim every at in 0..sample.known.size {
+    account = old @open[at]
+    kept = sample.known[..at].count(sighting => sighting is not none)
+    match sample.known[at] {
+      some(sighting) => kept < @open.size and follows(@open[kept], account, sighting)
+      none => identical(@closed.get(old @closed.size + at - kept), some(account))
+    }
+  }
+
+  // Each new process gets an account to itself, below the process that has its parent's number now.
+  claim every at, sighting in sample.newcomers {
+    is_new(@open, sample.known.count(known => known is not none) + at, @closed.size, sighting)
+  }
+
   // An account that was closed never changes again, whoever gets its process number.
   claim @closed.size >= old @closed.size and identical(@closed[..old @closed.size], old @closed)
   claim @open.size + @closed.size == old (@open.size + @closed.size) + sample.newcomers.size
@@ -119,6 +139,14 @@ pub fn Ledger.record(edit self, sample: Sample) {
     invariant work_of(@open) + work_of(before[at..]) + work_of(@closed)
       == (old self).all_work() + rollup.new_work(shares[..at])
     invariant @discarded == old @discarded or not rollup.loses_nothing(steps, shares)
+    invariant @open.size == sample.known[..at].count(sighting => sighting is not none)
+    invariant every i in 0..at {
+      kept = sample.known[..i].count(sighting => sighting is not none)
+      match sample.known[i] {
+        some(sighting) => kept < @open.size and follows(@open[kept], before[i], sighting)
+        none => identical(@closed.get(closed_before.size + i - kept), some(before[i]))
+      }
+    }
 
     share = shares[at]
     if sample.known[at] is some(sighting) and steps[at].after is some(times) {
@@ -131,7 +159,10 @@ pub fn Ledger.record(edit self, sample: Sample) {
     }
   }
 
+  prove @all_work() == (old self).all_work() + rollup.new_work(shares)
   @admit(sample.newcomers, sample.at)
+  prove @all_work() - (old self).all_work()
+    == rollup.new_work(shares) + newcomers_work(sample.newcomers)
   @sampled_at = sample.at
   @sample_count += 1
 }
@@ -141,10 +172,19 @@ pub fn Ledger.record(edit self, sample: Sample) {
 fn Ledger.admit(edit self, newcomers: [Sighting], now: Duration) {
   claim identical(self, Ledger { ..old self, open: @open })
   claim @open.size == old @open.size + newcomers.size
-  claim work_of(@open) == work_of(old @open) + newcomers_work(newcomers)
+    and identical(@open[..old @open.size], old @open)
+  claim every at, sighting in newcomers {
+    is_new(@open, old @open.size + at, @closed.size, sighting)
+  }
 
-  var ids = Map.of(@open, account => (account.latest.pid, account.id))
-  for sighting in newcomers {
+  var ids = ids_by_pid(@open)
+  for done, sighting in newcomers {
+    invariant @open.size == old @open.size + done and identical(@open[..old @open.size], old @open)
+    invariant every pid: Int { ids.get(pid) == id_of_holder(@open, pid) }
+    invariant every at in 0..done {
+      is_new(@open, old @open.size + at, @closed.size, newcomers[at])
+    }
+
     id = Size(@open.size + @closed.size)
     account = Account {
       id,
@@ -157,6 +197,19 @@ fn Ledger.admit(edit self, newcomers: [Sighting], now: Duration) {
     @open.push(account.charged(sighting, estimate, sighting.started, now))
     ids[sighting.pid] = id
   }
+}
+
+fn ids_by_pid(open: [Account]) -> Map<Int, Size> {
+  claim every pid: Int { result.get(pid) == id_of_holder(open, pid) }
+
+  var ids = Map<Int, Size>()
+  for at, account in open {
+    invariant every pid: Int { ids.get(pid) == id_of_holder(open[..at], pid) }
+
+    ids[account.latest.pid] = account.id
+  }
+
+  ids
 }
 
 // Process numbers can be trusted here, since all of these processes existed at the same time.

@@ -47,3 +47,29 @@ proof fn no_story_has_less_work(open: [Account], known: [Sighting?], steps: [Ste
     }
   }
 }
+
+// Whether `now` is the same account as `before`, brought up to date with a sighting.
+spec fn follows(now: Account, before: Account, sighting: Sighting) -> Bool {
+  now.id == before.id
+    and now.parent == before.parent
+    and now.latest.pid == sighting.pid
+    and now.latest.parent_pid == sighting.parent_pid
+    and now.latest.times.own == max(before.latest.times.own, sighting.times.own)
+    and now.latest.times.children == max(before.latest.times.children, sighting.times.children)
+    and 0
+      <= now.estimated - before.estimated
+      <= now.latest.times.children - before.latest.times.children
+}
+
+spec fn id_of_holder(accounts: [Account], pid: Int) -> Int? {
+  accounts[try holder(accounts, pid)].id
+}
+
+// Whether `open[at]` has the next id, and nothing but what a first sighting shows.
+spec fn is_new(open: [Account], at: Int, closed_count: Int, sighting: Sighting) -> Bool {
+  0 <= at < open.size
+    and open[at].id == at + closed_count
+    and open[at].parent == id_of_holder(open[..at], sighting.parent_pid)
+    and open[at].latest == sighting
+    and open[at].estimated == sighting.times.children
+}
