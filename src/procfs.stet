@@ -97,6 +97,9 @@ pub Kernel is Procfs {
   fn forget(edit self, pid: Int) { _ = @watched.swap_remove(pid) }
 
   fn stat(self, pid: Int) -> Stat? {
+    // It only reads a file that's open already, so it can't find a process by its number.
+    claim never uses files except [Disk.read_at, FileInfo.forget_causes, FileInfo.take_cause]
+
     file = @watched.get(pid) else panic("the process is being watched")
     line = try unless_gone(() => first_bytes(file))
     stat.parse(line) else fail Unreadable { message: "{file.name} isn't in the usual format" }

@@ -1,9 +1,11 @@
 // Builds whose processor time is known in advance, however busy the machine is.
 #include <fcntl.h>
 #include <signal.h>
+#include <stdint.h>
 #include <stdlib.h>
 #include <string.h>
 #include <sys/prctl.h>
+#include <sys/syscall.h>
 #include <sys/wait.h>
 #include <time.h>
 #include <unistd.h>
@@ -101,25 +103,44 @@ static void daemonizing(void) {
   linger();
 }
 
+// Asks the kernel for a number, which takes privileges. These are the fields of clone_args.
+static int start_second_as(pid_t wanted) {
+#ifdef SYS_clone3
+  struct {
+    uint64_t flags, pidfd, child_tid, parent_tid, exit_signal, stack, stack_size, tls;
+    uint64_t set_tid, set_tid_size;
+  } arguments = {.exit_signal = SIGCHLD, .set_tid = (uintptr_t)&wanted, .set_tid_size = 1};
+  pid_t pid = syscall(SYS_clone3, &arguments, sizeof arguments);
+  if (pid == 0) { execl("./second", "second", "second", NULL); _exit(1); }
+  return pid == wanted;
+#else
+  return 0;
+#endif
+}
+
+// Uses up numbers until one comes around. Someone else may take it, so this goes around a few times.
+static int cycle_to_second_as(pid_t wanted) {
+  pid_t pid = 0;
+  for (int tries = 0; tries < 200000 && pid != wanted; tries++) {
+    wait_for_all();
+    if ((pid = vfork()) != 0) continue;
+    if (getpid() == wanted) execl("./second", "second", "second", NULL);
+    _exit(0);
+  }
+
+  return pid == wanted;
+}
+
 // Two processes get the same number between two samples, which the accountant is paused for.
-static void reusing(void) {
+static void reusing(int (*start_second)(pid_t)) {
   if (child("first")) { burn(300); linger(); _exit(0); }
   siginfo_t first;
   waitid(P_ALL, 0, &first, WEXITED | WNOWAIT);
   kill(getppid(), SIGSTOP);
   wait_for_all();
-
-  // Someone else may take the number, so this goes around a few times.
-  pid_t pid = 0;
-  for (int tries = 0; tries < 200000 && pid != first.si_pid; tries++) {
-    wait_for_all();
-    if ((pid = vfork()) != 0) continue;
-    if (getpid() == first.si_pid) execl("./second", "second", "second", NULL);
-    _exit(0);
-  }
-
+  int is_started = start_second(first.si_pid);
   kill(getppid(), SIGCONT);
-  if (pid != first.si_pid) exit(3);
+  if (!is_started) exit(3);
 }
 
 // Thousands of processes are alive at once, and exit steadily while they're being sampled.
@@ -137,7 +158,8 @@ int main(int count, char **words) {
   else if (!strcmp(words[1], "adopting")) adopting();
   else if (!strcmp(words[1], "orphaning")) orphaning();
   else if (!strcmp(words[1], "daemonizing")) daemonizing();
-  else if (!strcmp(words[1], "reusing")) reusing();
+  else if (!strcmp(words[1], "choosing")) reusing(start_second_as);
+  else if (!strcmp(words[1], "cycling")) reusing(cycle_to_second_as);
   else if (!strcmp(words[1], "crowd")) crowd();
   else if (!strcmp(words[1], "second")) { burn(600); linger(); }
   else return 2;
