@@ -15,12 +15,18 @@ pub data Truth {
   pid: Int,
   // The position of its parent now, or none for the accountant and the strangers' parent.
   parent: Size?,
+  started_by: Size? = none,
   is_stranger: Bool = false,
   phase: Phase = :running,
   times: Times = Times {},
   adopts_orphans: Bool = false,
   ignores_children: Bool = false,
+  threads: Int = 1,
+  // It's on the list of one of its parent's other threads, and not on the first thread's.
+  is_from_thread: Bool = false,
 }
+
+pub fn Truth.is_present(self) -> Bool { @phase is not :gone }
 
 pub data Habits {
   adopts_orphans: Bool = false,
@@ -37,6 +43,7 @@ pub shared type FakeKernel {
     Truth { pid: 3, parent: none, is_stranger: true },
   ],
   watched: Map<Int, Size> = Map(),
+  is_paused: Bool = false,
 }
 
 pub fn FakeKernel.new(seed: u32, habits: Habits) -> FakeKernel {
@@ -51,6 +58,16 @@ pub fn FakeKernel.run_for(edit self, events: Int) {
     present = @matching(process => process.phase is not :gone)
     @advance(present[@rng.below(present.size)])
   }
+}
+
+// Finishes the waits that are under way, and then lets nothing happen while the sampler reads.
+pub fn FakeKernel.pause(edit self) {
+  for at in 0..@processes.size { @finish_wait(at) }
+  @is_paused = true
+}
+
+fn FakeKernel.finish_wait(edit self, at: Size) {
+  while @processes[at].phase is :claimed | :added { @advance(at) }
 }
 
 fn FakeKernel.matching(self, is_wanted: fn(Truth) -> Bool) -> List<Size> {
@@ -85,12 +102,16 @@ fn FakeKernel.advance(edit self, at: Size) {
 fn FakeKernel.fork(edit self, parent: Size) {
   var pid = 2
   while @holder(pid) is not none { pid += 1 }
+  is_from_thread = @rng.below(3) == 0
+  if is_from_thread { @processes[parent].threads += 1 }
   @processes.push(Truth {
     pid,
     parent,
+    started_by: parent,
     is_stranger: @processes[parent].is_stranger,
     adopts_orphans: @habits.adopts_orphans and @rng.below(3) == 0,
     ignores_children: @habits.ignores_children and @rng.below(3) == 0,
+    is_from_thread,
   })
 }
 
@@ -101,8 +122,11 @@ fn FakeKernel.exit(edit self, at: Size) {
   }
 
   for child in @matching(process => process.parent == at) {
-    while @processes[child].phase is :claimed | :added { @advance(child) }
-    if @processes[child].phase is not :gone { @processes[child].parent = heir }
+    @finish_wait(child)
+    if @processes[child].phase is not :gone {
+      @processes[child].parent = heir
+      @processes[child].is_from_thread = false
+    }
   }
 
   @processes[at].phase = :zombie
@@ -133,6 +157,7 @@ fn FakeKernel.parent_pid(self, process: Truth) -> Int {
 }
 
 fn FakeKernel.begin_read(edit self) fails Unreadable {
+  if @is_paused { return }
   @run_for(if @rng.below(10) == 0 { 40 } else { @rng.below(3) })
   if @habits.fails_reads and @rng.below(40) == 0 { fail Unreadable { message: "no memory" } }
 }
@@ -154,6 +179,7 @@ pub FakeKernel is Procfs {
       name: "{at}",
       parent_pid: @parent_pid(process),
       times: process.times,
+      threads: process.threads,
       state: match process.phase {
         :running => :running
         :zombie => :exited
@@ -163,12 +189,13 @@ pub FakeKernel is Procfs {
     }
   }
 
-  fn children(edit self, pid: Int, _has_threads: Bool) -> Procfs.children {
+  fn children(edit self, pid: Int, has_threads: Bool) -> Procfs.children {
     @begin_read() catch e { return :failed(e) }
     listed =
       @processes.filter(process => process.phase is not :gone and @parent_pid(process) == pid)
-    var pids = listed.map(process => process.pid)
-    if pid != accountant_pid and @rng.below(4) == 0 { _ = pids.pop() }
+    var pids =
+      listed.filter(child => has_threads or not child.is_from_thread).map(child => child.pid)
+    if pid != accountant_pid and not @is_paused and @rng.below(4) == 0 { _ = pids.pop() }
     :ok(pids)
   }
 

@@ -52,3 +52,14 @@ test "a free number isn't watched, and nor are more processes than the limit" {
     expect Procfs.watch(8)
   }
 }
+
+test "the children of every thread are listed, though one of the threads has just ended" {
+  with Procfs = Kernel { max_watched: 9 } {
+    for thread in [7, 8, 9] { io.make_folders("/proc/7/task/{thread}") }
+    io.save("/proc/7/task/7/children", "20 21 ")
+    io.save("/proc/7/task/9/children", "22 ")
+    expect Procfs.children(7, true) is :ok(pids) and pids.sorted() == [20, 21, 22]
+    expect Procfs.children(7, false) == :ok([20, 21])
+    expect Procfs.children(6, each(true, false)) == :ok([])
+  }
+}

@@ -76,6 +76,36 @@ test "no part of the tree is charged for more than it did" (seed: u32) {
   for at, charged in charged_below(accounts, truth) { expect charged <= truth[at].times.total() }
 }
 
+test "each account is below the process that started it" (seed: u32, habits: Habits) {
+  var kernel = FakeKernel.new(seed, Habits { ..habits, adopts_orphans: false })
+  accounts = follow_build(edit kernel).accounts()
+  for account in accounts {
+    process = kernel.truth()[real_process(account)]
+    if account.parent is some(id) {
+      expect real_process(accounts[id]) == process.started_by
+    } else {
+      expect process.parent is none
+    }
+  }
+}
+
+// The sums can't show this, since a process that's missed is in its parent's estimate.
+test "every process that holds still is found, whichever thread started it" (seed: u32) {
+  var kernel = FakeKernel.new(seed, Habits { adopts_orphans: true })
+  with Procfs = edit kernel {
+    var sampler = Sampler.new(accountant_pid, []), books = Ledger.new()
+    for round in 0..4 {
+      Procfs.run_for(30)
+      if round == 3 { Procfs.pause() }
+      books.record(sampler.sample() else panic("no read fails"))
+    }
+
+    present = Procfs.truth().filter(process => process.is_present() and not process.is_stranger)
+    expect books.open.map(account => account.latest.pid).sorted()
+      == present.map(process => process.pid).sorted()
+  }
+}
+
 test "nothing is counted twice when parents discard time and reads fail" (
   seed: u32,
   habits: Habits,

@@ -16,6 +16,13 @@ expect_between "the script's estimate" "$(amount 'script +[0-9]+ ' 2)" 95 200
 expect_line err '^    \(estimated\) +.*(░|▒|▓).* ~[0-9.]+s$'
 expect_line err '^script spent an estimated ~'
 
+# A compiler is seen if another thread starts it, even once the first thread has ended.
+for workload in threaded leaderless; do
+  expect_exit 0 "$PROGRAM" ./workload $workload
+  expect_balanced
+  expect_between "the compiler's work" "$(amount 'compiler +1 ')" 48 55
+done
+
 # At this pace, many processes exit halfway through a sample.
 expect_exit 0 "$PROGRAM" --every 1ms ./workload chains
 expect_balanced

@@ -18,7 +18,7 @@ expect_line() {
 
 build_workload() {
   command -v cc > /dev/null || { echo "there's no C compiler" > "$SKIP_FILE"; exit 0; }
-  cc -O1 -o workload "$(dirname "$0")/workload.c"
+  cc -O1 -pthread -o workload "$(dirname "$0")/workload.c"
 }
 
 # Prints the Nth amount of time on the last line of the report that begins with a label, in

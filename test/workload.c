@@ -1,5 +1,6 @@
 // Builds whose processor time is known in advance, however busy the machine is.
 #include <fcntl.h>
+#include <pthread.h>
 #include <signal.h>
 #include <stdint.h>
 #include <stdlib.h>
@@ -40,6 +41,20 @@ static void helpers(int count, int ms) {
 static void mixed(void) {
   if (child("compiler")) { burn(1000); linger(); _exit(0); }
   if (child("script")) { helpers(500, 2); linger(); _exit(0); }
+}
+
+static void *compile(void *unused) {
+  if (child("compiler")) { burn(500); linger(); _exit(0); }
+  wait_for_all();
+  return unused;
+}
+
+// A build tool's second thread starts a compiler, which is on that thread's list of children alone.
+static void threaded(int first_thread_ends) {
+  pthread_t worker;
+  if (pthread_create(&worker, NULL, compile, NULL)) abort();
+  if (first_thread_ends) pthread_exit(NULL);
+  pthread_join(worker, NULL);
 }
 
 // Chains of processes that work, and then all exit in a rush.
@@ -153,6 +168,8 @@ static void crowd(void) {
 int main(int count, char **words) {
   if (count != 2) return 2;
   else if (!strcmp(words[1], "mixed")) mixed();
+  else if (!strcmp(words[1], "threaded")) threaded(0);
+  else if (!strcmp(words[1], "leaderless")) threaded(1);
   else if (!strcmp(words[1], "chains")) chains();
   else if (!strcmp(words[1], "discarding")) discarding();
   else if (!strcmp(words[1], "adopting")) adopting();
