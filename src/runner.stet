@@ -5,6 +5,7 @@ import sockets { SignalQueue }
 import system
 import tasks
 import unix
+import ./ignored
 import ./ledger { Ledger }
 import ./procfs { Kernel, Procfs }
 import ./sampler { Sampler }
@@ -50,7 +51,7 @@ pub fn Ending.code(self) -> u8 {
 
 // The command gets all that it would have had from the shell, including the terminal and the
 // descriptors of make's jobserver.
-fn start(program: Setting, arguments: [Text]) -> exec.Child {
+fn start(command: Command) -> exec.Child {
   options = exec.Start {
     input: :inherit,
     output: :inherit,
@@ -60,7 +61,7 @@ fn start(program: Setting, arguments: [Text]) -> exec.Child {
     env: stet_variables(),
   }
 
-  match exec.start(exec.any_program(program, arguments), options) {
+  match exec.start(command, options) {
     :started(child) => child
     :not_runnable => fail CannotStart.not_runnable
     :failed(:missing) => fail CannotStart.missing
@@ -110,6 +111,11 @@ pub fn run(program: Setting, arguments: [Text], pace: Duration, orphans: Orphans
     fail CannotStart.cannot_sample("it needs /proc: {e.message}")
   }
 
+  ignored_signals = ignored.signals() catch e {
+    fail CannotStart.cannot_sample("it needs /proc: {e.unquoted()}")
+  }
+
+  command = ignored.command(program, arguments, ignored_signals)
   with Procfs = take kernel {
     strangers = prepare()
     var runner = Runner {
@@ -122,7 +128,7 @@ pub fn run(program: Setting, arguments: [Text], pace: Duration, orphans: Orphans
 
     // A build that's interrupted still gets its report.
     sockets.receive_signals([:int, :quit, :term, :hup], signals => {
-      runner.follow(start(program, arguments), signals)
+      runner.follow(start(command), signals)
     })
   }
 }

@@ -1,0 +1,42 @@
+#!/usr/bin/env python3
+# The command starts out as it would have without the accountant.
+import os, resource, shutil, signal, subprocess
+
+ACCOUNTANT = [os.environ["PROGRAM"], "-o", "report"]
+
+def run(command, ignored):
+    def prepare():
+        for number in ignored: signal.signal(number, signal.SIG_IGN)
+        os.umask(0o27)
+        os.nice(1)
+        resource.setrlimit(resource.RLIMIT_NOFILE, (200, resource.getrlimit(resource.RLIMIT_NOFILE)[1]))
+    variables = {"PATH": os.environ["PATH"], "odd-name": "kept", "BYTES": b"\xff"}
+    return subprocess.run(command, preexec_fn=prepare, env=variables, capture_output=True, timeout=20)
+
+def expect_same(command, ignored):
+    plain, followed = run(command, ignored), run(ACCOUNTANT + command, ignored)
+    outcome = lambda ended: (ended.returncode, sorted(ended.stdout.splitlines()), ended.stderr)
+    assert outcome(plain) == outcome(followed), (command, ignored, plain, followed)
+
+# env would take this name for a variable.
+shutil.copy(shutil.which("grep"), "a=b")
+
+# SIGCHLD and blocked signals aren't kept. NOTES.md has that as an open question.
+can_be_ignored = signal.valid_signals() - {signal.SIGKILL, signal.SIGSTOP, signal.SIGCHLD}
+for ignored in [[], [signal.SIGPIPE], [signal.SIGXFSZ], [signal.SIGHUP, signal.SIGINT], can_be_ignored]:
+    for grep in ["grep", "./a=b"]:
+        expect_same([grep, "-E", "^(Sig(Ign|Blk|Pnd)|ShdPnd|Umask|NoNewPrivs)", "/proc/self/status"], ignored)
+    expect_same(["cat", "/proc/self/limits", "/proc/self/cmdline"], ignored)
+    expect_same(["ls", "/proc/self/fd"], ignored)
+    expect_same(["nice"], ignored)
+    expect_same(["printf", "[%s]", "", "-x", "a b", "$0", b"\xff"], ignored)
+    expect_same(["sh", "-c", "exit 7"], ignored)
+
+    missing = run(ACCOUNTANT + ["./missing"], ignored)
+    assert (missing.returncode, missing.stderr) == (127, b"accountant: ./missing: command not found\n"), missing
+    assert run(ACCOUNTANT + ["/dev/null"], ignored).returncode == 126
+
+# Where env can't ignore a signal, a shell does, and it may change the variables.
+expect_same(["printenv"], [])
+if run(["/usr/bin/env", "--ignore-signal=PIPE", "true"], []).returncode == 0:
+    expect_same(["printenv"], [signal.SIGPIPE])
