@@ -1,6 +1,11 @@
 # Notes
 
 ## Open questions
+- Rule 6 doesn't hold for a build that's started with signals blocked or SIGCHLD ignored. The command
+  gets the defaults, because Stet's runtime overwrites both before main begins, and has no call that
+  says what they were. Mending it takes a change to Stet, or a second program, not in Stet, that runs
+  first. Is it worth shipping one? Meanwhile, name them inside the command, as in
+  `accountant env --block-signal=USR1 --ignore-signal=CHLD make`.
 - "The builder picks the sampling pace, the timeline's look and how to follow orphans" could mean
   whoever writes this program or whoever runs the build. Each has a default, and an option.
 
@@ -31,8 +36,15 @@
 - A program is called out if its brief children did at least 5% of all the work, and at least 0.1s.
 - A sample is followed by a rest that's at least as long, and at least 1ms, whatever `--every` says.
 - If a reading can't be taken, as at the limit on open files, the build goes on and the report says so.
-- SIGTERM and SIGHUP are passed on to the command. SIGINT and SIGQUIT aren't, since the terminal sends
-  them to it. The report follows once the command ends, and any of the four ends `--orphans wait`.
-  If the accountant itself is killed, so is the command.
-- A script with no `#!` line isn't run. Pass it to `sh`.
+- SIGINT, SIGQUIT, SIGTERM, SIGHUP, SIGUSR1, SIGUSR2 and SIGALRM are passed on to the command a tenth
+  of a second later, unless it got them too, as it does when they're sent to the process group. A
+  repeat within about 0.2s of one that went to the group counts as the same signal.
+- To tell which went to the group, the accountant keeps an idle /bin/sh there, which isn't counted.
+  If that can't tell, because it was killed or the signal was ignored at the start, SIGINT and SIGQUIT
+  are taken to come from the terminal, and the rest are passed on.
+- The report follows once the command ends, and SIGINT, SIGQUIT, SIGTERM or SIGHUP ends
+  `--orphans wait`. If the accountant itself is killed, so is the command.
+- If SIGPIPE or SIGXFSZ was ignored, the command is started through GNU env to keep it so. If there's
+  none, or its name has a `=`, it's started through /bin/sh, which may add or drop some variables.
+- A script with no `#!` line isn't run, unless it's started in one of those ways. Pass it to `sh`.
 - A report that can't be saved is printed instead. The exit code is then 125, unless the command failed.

@@ -4,11 +4,14 @@ import io
 import sockets { SignalQueue }
 import system
 import tasks
-import unix
+import unix { SignalKind }
 import ./ignored
 import ./ledger { Ledger }
 import ./procfs { Kernel, Procfs }
+import ./relay
 import ./sampler { Sampler }
+import ./stat
+import ./witness { Witness }
 
 // What to do about the orphans that are still running when the command exits.
 pub type Orphans = leave | wait
@@ -33,8 +36,8 @@ type Runner {
   pace: Duration,
   orphans: Orphans,
   sampler: Sampler,
-  // The children that this program was born with, as it is by bash's `2> >(tee log)`. They're never
-  // waited for, so their numbers stay theirs.
+  // The children that this program was born with, as it is by bash's `2> >(tee log)`, and the
+  // witness. They aren't waited for during the run, so their numbers stay theirs.
   strangers: List<Int>,
   books: Ledger = Ledger.new(),
   orphan_usage: Duration = 0s,
@@ -107,6 +110,8 @@ fn prepare() -> List<Int> {
 }
 
 pub fn run(program: Setting, arguments: [Text], pace: Duration, orphans: Orphans) -> Run {
+  // This comes first, so that its descriptors are counted as in use.
+  shell = witness.start(relay.relayed)
   kernel = Kernel.new() catch e {
     fail CannotStart.cannot_sample("it needs /proc: {e.message}")
   }
@@ -127,33 +132,76 @@ pub fn run(program: Setting, arguments: [Text], pace: Duration, orphans: Orphans
     }
 
     // A build that's interrupted still gets its report.
-    sockets.receive_signals([:int, :quit, :term, :hup], signals => {
-      runner.follow(start(command), signals)
+    sockets.receive_signals(relay.relayed, signals => {
+      child = start(command)
+      (_, is_interrupted) = tasks.race(
+        () => runner.follow(child),
+        () => pass_on_signals(
+          child,
+          signals,
+          shell.map(started => Witness.of(started)),
+          ignored_signals,
+        ),
+      )
+
+      // Whoever interrupts a build doesn't want to wait for its orphans.
+      if is_interrupted { runner.orphans = :leave }
+      runner.finish(child, signals)
     })
   }
 }
 
-fn Runner.follow(edit self, command: exec.Child, signals: SignalQueue) -> Run {
+fn is_interruption(signal: SignalKind) -> Bool { signal is :int | :quit | :term | :hup }
+
+// Runs until its task is canceled, and returns whether the build was interrupted.
+fn pass_on_signals(
+  command: exec.Child,
+  signals: SignalQueue,
+  take witness_if_any: Witness?,
+  ignored_signals: [SignalKind],
+) -> Bool {
+  var listener = witness_if_any, is_interrupted = false
+  relay.run(
+    signals,
+    () => sent_to_group(edit listener, ignored_signals),
+    (kind, is_owed) => {
+      if is_interruption(kind) { is_interrupted = true }
+      if (is_owed or has_left_group(command))
+          and Exec.signal(command, kind, false) is :failed(reason) {
+        Log.line("accountant: couldn't pass a signal on to the command: {reason}")
+      }
+    },
+  )
+
+  is_interrupted
+}
+
+// Where the witness can't tell, Ctrl-C and Ctrl-\ are taken to come from the terminal, which sends
+// them to the whole group.
+fn sent_to_group(edit listener: Witness?, ignored_signals: [SignalKind]) -> List<SignalKind> {
+  keys: List<SignalKind> = [:int, :quit]
+  edit listening = listener else return keys
+  (listening.heard() else return keys) + keys.filter(kind => ignored_signals.has(kind))
+}
+
+// A command such as `timeout` starts a group of its own. If /proc won't say, it has probably
+// stayed.
+fn has_left_group(command: exec.Child) -> Bool {
+  line = io.read("/proc/{Exec.pid(command)}/stat") catch _ { return false }
+  stat.parse(line) is some(now) and now.group != Process.identity().process_group
+}
+
+fn Runner.follow(edit self, command: exec.Child) {
   loop {
     // The last of these samples finds the command as a zombie, with its final times.
     has_ended = Exec.has_ended(command)
     @sample()
-    if has_ended { break }
-
-    pause = @time_to_next_sample()
-    (_, signal) = tasks.race(() => Exec.wait_without_reaping(command), () => signals.next(pause))
-
-    // Whoever interrupts a build doesn't want to wait for its orphans.
-    if signal is not none { @orphans = :leave }
-
-    // The terminal sends Ctrl-C and Ctrl-\ to the command too, and it shouldn't get them twice.
-    if signal is some(kind) and kind is :term | :hup {
-      if Exec.signal(command, kind, false) is :failed(reason) {
-        Log.line("accountant: couldn't pass a signal on to the command: {reason}")
-      }
-    }
+    if has_ended { return }
+    _ = tasks.limit_waits(@time_to_next_sample(), () => Exec.wait_without_reaping(command))
   }
+}
 
+fn Runner.finish(edit self, command: exec.Child, signals: SignalQueue) -> Run {
   (ending, command_usage) = collect(command)
   if @orphans is :wait { @wait_for_orphans(signals) }
 
@@ -175,7 +223,8 @@ fn Runner.wait_for_orphans(edit self, signals: SignalQueue) {
   while not @books.open.is_empty() {
     // Closing the last accounts needn't wait for a slow pace.
     is_running = @books.open.any(account => not account.latest.has_exited)
-    if signals.next(if is_running { @time_to_next_sample() } else { 1ms }) is not none { return }
+    signal = signals.next(if is_running { @time_to_next_sample() } else { 1ms })
+    if signal is some(kind) and is_interruption(kind) { return }
     @sample()
   }
 }

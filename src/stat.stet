@@ -10,6 +10,7 @@ pub data Stat {
   name: Text,
   state: State = :running,
   parent_pid: Int,
+  group: Int = 0,
   times: Times = Times {},
   threads: Int = 1,
   // When it started, counted from the machine's boot.
@@ -33,6 +34,7 @@ pub fn parse(line: [u8]) -> Stat? {
     name: name.utf8_lossy(),
     state: state_of(letter, threads),
     parent_pid: try count(fields, 4),
+    group: try count(fields, 5),
     times: Times { own: try pair_total(fields, 14), children: try pair_total(fields, 16) },
     threads,
     started: try count(fields, 22),

@@ -2,7 +2,7 @@ fn line(name: [u8], letter: Str = "S", threads: Int = 1) -> List<u8> {
   concat([
     "2401 (",
     name,
-    ") {letter} 2303 2303 1520 0 -1 4194304 99 0 0 0 1 20 300 4000 20 0 {threads} 0 10756 3133440 393 ",
+    ") {letter} 2303 2400 1520 0 -1 4194304 99 0 0 0 1 20 300 4000 20 0 {threads} 0 10756 3133440 393 ",
     "18446744073709551615 94667572088832 94667572108713 140735450125616 0 0 0 0 0 0 0 0 0 17 0 0 0 ",
     "0 0 0 94667572124720 94667572126336 94668198719488 140735450126868 140735450126888 ",
     "140735450126888 140735450128363 0\n",
@@ -12,6 +12,7 @@ fn line(name: [u8], letter: Str = "S", threads: Int = 1) -> List<u8> {
 expect parse(line("cat")) == Stat {
   name: "cat",
   parent_pid: 2303,
+  group: 2400,
   times: Times { own: 21, children: 4300 },
   started: 10756,
   arguments_at: (140735450126868, 140735450126888),
