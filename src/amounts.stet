@@ -11,12 +11,14 @@ pub fn time(amount: Duration) -> Text {
   "{sign}{minutes}m{seconds.zero_pad(2)}.{fraction}s"
 }
 
-// Every estimate in a report is written by this function, so that each has its mark.
+// Every estimate in a report is written by one of these two, so that each has its mark.
 pub fn estimate(amount: Duration) -> Text { "~{time(amount)}" }
 
-pub fn percent(part: Duration, whole: Duration) -> Text {
+// Writes some work as a percentage of the whole. It's an estimate if any of that work is.
+pub fn share(seen: Duration, estimated: Duration, whole: Duration) -> Text {
   if whole == 0s { return "" }
-  "{(100.0 * part.float_seconds() / whole.float_seconds()).to_fixed(0)}%"
+  percent = (100.0 * (seen + estimated).float_seconds() / whole.float_seconds()).to_fixed(0)
+  if estimated > 0s { "~{percent}%" } else { "{percent}%" }
 }
 
 expect time(1234ms) == "1.23s"
@@ -24,4 +26,5 @@ expect time(20m + 5070ms) == "20m05.07s"
 expect time(0s - 30ms) == "-0.03s"
 expect time(0s - 3ms) == "0.00s"
 expect estimate(8m) == "~8m00.00s"
-expect percent(8m, 20m) == "40%"
+expect share(8m, 0s, 20m) == "40%"
+expect share(7m, 1m, 20m) == "~40%"

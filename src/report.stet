@@ -1,7 +1,7 @@
 // Writes the report as text.
 import printf
 import unicode
-import ./amounts { estimate, percent, time }
+import ./amounts { estimate, share, time }
 import ./balance
 import ./programs { Program }
 import ./rollup { tick }
@@ -74,13 +74,16 @@ fn by_program(busiest: [Program], rows: Int) -> Text {
 }
 
 fn program_row(name: Str, group: [Program], all_work: Int) -> List<Text> {
+  seen = tick * group.sum(program => program.seen)
+  brief_children = tick * group.sum(program => program.brief_children)
+  last_moments = tick * group.sum(program => program.last_moments)
   [
     name,
     group.sum(program => program.processes).with_commas(),
-    time(tick * group.sum(program => program.seen)),
-    estimate(tick * group.sum(program => program.brief_children)),
-    estimate(tick * group.sum(program => program.last_moments)),
-    percent(tick * group.sum(program => program.work()), tick * all_work),
+    time(seen),
+    estimate(brief_children),
+    estimate(last_moments),
+    share(seen, brief_children + last_moments, tick * all_work),
   ]
 }
 
@@ -96,7 +99,7 @@ fn findings(busiest: [Program]) -> Text {
     if unseen < max(min_finding, work / 20) { break }
     name = printf.replace_control_chars(program.name)
     lines.add(
-      "{name} spent an estimated {estimate(unseen)}, {percent(unseen, work)} of all the work,"
+      "{name} spent an estimated {estimate(unseen)}, {share(0s, unseen, work)} of all the work,"
     )
     lines.add(" on children too brief to measure.\n")
 
@@ -110,12 +113,16 @@ fn findings(busiest: [Program]) -> Text {
   lines
 }
 
+// The usage at exit is finer than the rest. If each row were rounded by itself, they might not add
+// up.
+fn whole_ticks(usage: Duration) -> Duration { tick * (usage.micros() / tick.micros()) }
+
 fn sum(run: Run) -> Text {
-  totals = balance.of(run.books, run.command_usage + run.orphan_usage)
+  totals = balance.of(run.books, whole_ticks(run.command_usage + run.orphan_usage))
   work = totals.seen + totals.estimated
   var rows: List<List<Text>> = [
-    ["Seen in samples", time(totals.seen), percent(totals.seen, work)],
-    ["Estimated", estimate(totals.estimated), percent(totals.estimated, work)],
+    ["Seen in samples", time(totals.seen), share(totals.seen, 0s, work)],
+    ["Estimated", estimate(totals.estimated), share(0s, totals.estimated, work)],
   ]
 
   if not run.books.open.is_empty() {
@@ -131,7 +138,7 @@ fn sum(run: Run) -> Text {
   rows.push(["Reported at exit", time(totals.reported)])
   if run.orphan_usage > 0s {
     rows.push(["  by the command", time(run.command_usage)])
-    rows.push(["  by its orphans", time(run.orphan_usage)])
+    rows.push(["  by its orphans", time(totals.reported - whole_ticks(run.command_usage))])
   }
 
   "THE SUM\n{unicode.format_table(rows, [:left, :right, :right])}"

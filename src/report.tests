@@ -31,8 +31,8 @@ test "the sum shows each part, and what's left over" {
     """
   expect sum(run) == """
     THE SUM
-    Seen in samples               3.00s  60%
-    Estimated                    ~2.00s  40%
+    Seen in samples               3.00s   60%
+    Estimated                    ~2.00s  ~40%
     Less 1 process left running  -0.30s
     Less never waited for        -0.70s
     Unexplained                   0.03s
@@ -44,6 +44,23 @@ test "the sum shows each part, and what's left over" {
 
   // Counting too much wouldn't be hidden either.
   expect sum(Run { ..run, command_usage: 2s }).contains("Unexplained                  -0.99s")
+}
+
+test "the rows add up when the usage isn't in whole hundredths" {
+  var books = Ledger.new()
+  books.record(Sample { at: 1s, newcomers: [sighting(5, 1, 5)] })
+  books.record(Sample { at: 2s, known: [none] })
+
+  expect sum(Run { ending: :exited(0), books, command_usage: 17ms, orphan_usage: 18ms }) == """
+    THE SUM
+    Seen in samples    0.05s  100%
+    Estimated         ~0.00s    0%
+    Unexplained       -0.02s
+    Reported at exit   0.03s
+      by the command   0.01s
+      by its orphans   0.02s
+
+    """
 }
 
 fn named(program: Str, process: Sighting) -> Sighting { Sighting { ..process, program } }
@@ -65,14 +82,177 @@ test "a script's runs are added up, and its glimpsed helpers are named" {
   busiest = programs.of(books.accounts())
   expect by_program(busiest, 2) == """
     BY PROGRAM  Processes   Seen  Brief children  Children's last moments  Share
-    gen\u{fffd}.sh             2  0.30s          ~8.00s                   ~0.00s    88%
-    make                1  1.00s          ~0.09s                   ~0.00s    12%
+    gen\u{fffd}.sh             2  0.30s          ~8.00s                   ~0.00s   ~88%
+    make                1  1.00s          ~0.09s                   ~0.00s   ~12%
     (2 others)          3  0.01s          ~0.00s                   ~0.00s     0%
 
     """
   expect findings(busiest) == """
-    gen\u{fffd}.sh spent an estimated ~8.00s, 85% of all the work, on children too brief to measure.
+    gen\u{fffd}.sh spent an estimated ~8.00s, ~85% of all the work, on children too brief to measure.
       Samples glimpsed sed ×2, cut ×1.
 
     """
+}
+
+// From here on, whole reports are read back as a person would read them, for generated builds.
+
+// The larger amounts take the figures past a minute, and past the width of their columns.
+type Scale = ticks | minutes | days
+type Name = make | cc | sed | script
+data Change { has_gone: Bool, own: u8, children: u8 }
+data Birth { name: Name, parent: u8, own: u8, children: u8 }
+data Round { changes: List<Change>, births: List<Birth> } where births.size <= 6
+
+data Build { rounds: List<Round>, scale: Scale, command_micros: u32, orphan_micros: u32 }
+  where rounds.size <= 6
+
+// Returns the run, and each program's own time as the samples showed it.
+fn run_of(build: Build) -> (Run, Map<Text, Int>) {
+  unit = match build.scale {
+    :ticks => 1
+    :minutes => 601
+    :days => 100_003
+  }
+
+  var books = Ledger.new(), shown = Map<Text, Int>(), pids = 1
+  for at, round in build.rounds {
+    var sample = Sample { at: 1s * (at + 1) }
+    for position, account in books.open {
+      change = round.changes.get(position) else Change { has_gone: false, own: 0, children: 0 }
+      last = account.latest
+      times = Times {
+        own: last.times.own + unit * change.own,
+        children: last.times.children + unit * change.children,
+      }
+
+      sample.known.push(if change.has_gone { none } else { Sighting { ..last, times } })
+      if not change.has_gone { shown.get_or_insert(last.program, 0) += unit * change.own }
+    }
+
+    for birth in round.births {
+      parent_pid = 1 + birth.parent % pids
+      pids += 1
+      process = sighting(pids, parent_pid, unit * birth.own, unit * birth.children)
+      sample.newcomers.push(named(birth.name.name, process))
+      shown.get_or_insert(birth.name.name, 0) += unit * birth.own
+    }
+
+    books.record(sample)
+  }
+
+  run = Run {
+    ending: :exited(0),
+    books,
+    command_usage: 1us * build.command_micros,
+    orphan_usage: 1us * build.orphan_micros,
+  }
+
+  (run, shown)
+}
+
+data Figure { hundredths: Int, is_marked: Bool }
+
+// Reads a word such as ~-1m02.03s.
+fn figure(word: Str) -> Figure {
+  digits = word.trim_prefix("~").trim_prefix("-").strip_suffix("s") else panic("it isn't a time")
+  (minutes, seconds) = if digits.cut('m') is (before, some(after)) {
+    (before, after)
+  } else {
+    ("0", digits)
+  }
+
+  size = number(minutes) * 6000 + number(seconds.replace(".", ""))
+  Figure { hundredths: if word.has('-') { -size } else { size }, is_marked: word.starts_with("~") }
+}
+
+fn number(digits: Str) -> Int { digits.to_int() else panic("it isn't a number") }
+
+// The lines of a section, without its heading.
+fn section(report: Str, title: Str) -> List<Text> {
+  lines = report.lines()
+  start = lines.find_where(line => line.starts_with(title)) else return []
+  rest = lines[start + 1..]
+  rest[..rest.find("") else rest.size].map(line => "{line}")
+}
+
+fn cells(line: Str) -> List<Text> {
+  line.split_text("  ").map(cell => "{cell.trim()}").filter(cell => not cell.is_empty())
+}
+
+type Rows = Int where 1 <= it <= 6
+type Narrow = Int where 50 <= it <= 120
+
+fn estimated_in(run: Run) -> Int {
+  (run.books.open + run.books.closed).sum(account => account.estimated)
+}
+
+test "the timeline has all the work, with estimates marked and on rows of their own" (
+  build: Build,
+  grouping: tracks.Grouping,
+  rows: Rows,
+  width: Narrow,
+) {
+  (run, shown) = run_of(build)
+  var seen = 0, estimated = 0
+  for line in section(text(run, Look { grouping, rows, width }), "TIMELINE") {
+    if line.starts_with("· alive") { continue }
+    total = figure(line.words().last() else "")
+    if total.is_marked { estimated += total.hundredths } else { seen += total.hundredths }
+    expect line.char_list().any(mark => mark is '░'..='▓') == total.is_marked
+    expect line.char_list().any(mark => mark is '▁'..='█')
+      == (not total.is_marked and total.hundredths > 0)
+  }
+
+  expect (seen, estimated) == (shown.values().sum(), estimated_in(run))
+}
+
+test "each program's seen work is its own, and whatever has an estimate in it is marked" (
+  build: Build,
+  rows: Rows,
+) {
+  (run, shown) = run_of(build)
+  report = text(run, Look { grouping: :programs, rows, width: 100 })
+  var seen = 0, estimated = 0
+  for line in section(report, "BY PROGRAM") {
+    [name, _, own, brief, last, share] = cells(line) else panic("a row has six cells")
+    expect [own, brief, last].map(cell => figure(cell).is_marked) == [false, true, true]
+    if shown.get(name) is some(ticks) { expect figure(own).hundredths == ticks }
+
+    unseen = figure(brief).hundredths + figure(last).hundredths
+    expect share.starts_with("~") == (unseen > 0)
+    seen += figure(own).hundredths
+    estimated += unseen
+  }
+
+  expect (seen, estimated) == (shown.values().sum(), estimated_in(run))
+  for line in report.lines().filter(line => line.contains(" spent ")) {
+    for word in line.words() {
+      if word.bytes.any(byte => byte.is_digit()) { expect word.starts_with("~") }
+    }
+  }
+}
+
+test "the sum adds up as it's printed, to the usage at exit" (build: Build) {
+  (run, shown) = run_of(build)
+  rows = section(text(run, Look { grouping: :programs, rows: 9, width: 100 }), "THE SUM")
+    .map(line => cells(line))
+  amounts = rows.map(row => figure(row[1]).hundredths)
+  total = rows.find_where(row => row[0] == "Reported at exit") else panic("it has a total")
+
+  expect (rows[0][0], amounts[0]) == ("Seen in samples", shown.values().sum())
+  expect (rows[1][0], amounts[1]) == ("Estimated", estimated_in(run))
+  expect rows[total - 1][0] == "Unexplained"
+  expect amounts[..total].sum() == amounts[total]
+  expect amounts[total] == (Int(build.command_micros) + build.orphan_micros) / 10_000
+  if build.orphan_micros > 0 {
+    expect amounts[total + 1] == build.command_micros / 10_000
+    expect amounts[total + 1..].sum() == amounts[total]
+  }
+
+  for at, row in rows {
+    expect figure(row[1]).is_marked == (at == 1)
+    if row.get(2) is some(share) {
+      expect share.starts_with("~") == (at == 1 and amounts[1] > 0)
+    }
+  }
 }

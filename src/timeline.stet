@@ -12,8 +12,8 @@ data Cell { is_alive: Bool = false, seen: F64 = 0.0, estimated: F64 = 0.0 }
 const bars: List<Text> = ["▁", "▂", "▃", "▄", "▅", "▆", "▇", "█"]
 const shades: List<Text> = ["░", "▒", "▓"]
 
-// The labels get up to a third of the width, and the totals this much.
-const total_columns = 11
+// The labels get up to a third of the width, and the totals at least this much.
+const min_total_columns = 11
 
 // The narrowest that leaves room for a label, a total and a picture.
 pub type Width = Int where 50 <= it <= 10_000, "has to be from 50 to 10,000"
@@ -25,6 +25,8 @@ pub fn draw(accounts: [Account], rows: [Track], length: Duration, width: Width) 
   widths = labels.map(label => max(unicode.display_width(label), estimate_label(label).size))
   widest = widths.max() else 0
   label_columns = min(widest, width / 3)
+  all_work = tick * accounts.sum(account => account.work())
+  total_columns = max(min_total_columns, estimate(all_work).size + 1)
   columns = width - label_columns - total_columns - 1
   cells = rows.map(track => cells_of(track, accounts, length, columns))
 
@@ -38,12 +40,13 @@ pub fn draw(accounts: [Account], rows: [Track], length: Duration, width: Width) 
   for at, track in rows {
     seen = tick * track.members.sum(id => accounts[id].seen())
     picture = cells[at].map(cell => seen_mark(cell, full)).join("")
-    text.add(line(labels[at], label_columns, picture, time(seen)))
+    text.add(line(labels[at], label_columns, picture, time(seen).pad_start(total_columns)))
 
     estimated = tick * track.members.sum(id => accounts[id].estimated)
     if estimated > 0s {
       shading = cells[at].map(cell => mark(shades, cell.estimated, full) else " ").join("")
-      text.add(line(estimate_label(labels[at]), label_columns, shading, estimate(estimated)))
+      total = estimate(estimated).pad_start(total_columns)
+      text.add(line(estimate_label(labels[at]), label_columns, shading, total))
     }
   }
 
@@ -56,7 +59,7 @@ fn estimate_label(label: Str) -> Text {
 }
 
 fn line(label: Str, label_columns: Int, picture: Str, total: Str) -> Text {
-  row = "{unicode.fit(label, label_columns)} {picture}{total.pad_start(total_columns)}"
+  row = "{unicode.fit(label, label_columns)} {picture}{total}"
   "{row.trim_end()}\n"
 }
 

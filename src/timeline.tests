@@ -60,6 +60,16 @@ test "rows fit the width, however long the build is" (width: Width, extra_second
   for row in lines.lines().first_items(5) { expect unicode.display_width(row) <= width }
 }
 
+test "a long total neither touches its picture nor overruns the width" {
+  var books = Ledger.new()
+  script = Sighting { pid: 5, parent_pid: 1, times: Times { children: 6_000_000 } }
+  books.record(Sample { at: 1h, newcomers: [script] })
+  accounts = books.accounts()
+  picture = draw(accounts, tracks.by_program(accounts, 9), 1h, 50)
+  row = picture.lines()[2]
+  expect row.ends_with("▓ ~1000m00.00s") and unicode.display_width(row) == 50
+}
+
 expect axis(20m, 40) == "|0s       |5m       |10m      |15m"
 expect axis(1ms, 40) == "|0s"
 expect axis(24h * 365 * 114, 2599).starts_with("|0s")
