@@ -12,10 +12,16 @@ pub fn time(amount: Duration) -> Text {
 }
 
 // Every estimate in a report is written by one of these two, so that each has its mark.
-pub fn estimate(amount: Duration) -> Text { "~{time(amount)}" }
+pub fn estimate(amount: Duration) -> Text {
+  claim result.starts_with("~")
+
+  "~{time(amount)}"
+}
 
 // Writes some work as a percentage of the whole. It's an estimate if any of that work is.
 pub fn share(seen: Duration, estimated: Duration, whole: Duration) -> Text {
+  claim if estimated > 0s and whole != 0s { result.starts_with("~") }
+
   if whole == 0s { return "" }
   percent = (100.0 * (seen + estimated).float_seconds() / whole.float_seconds()).to_fixed(0)
   if estimated > 0s { "~{percent}%" } else { "{percent}%" }

@@ -13,9 +13,21 @@ pub data Balance {
   reported: Duration,
 }
 
+// A Duration stops growing at about 36,000 years, so sums are only exact short of that.
+const aeon = 24h * 365 * 10_000
+
 pub fn of(books: Ledger, reported: Duration) -> Balance {
   // Nothing but the usage at exit decides the remainder, so no estimate is stretched to fit it.
   claim result.unexplained == reported - tick * books.collected
+
+  // Nothing that was estimated is in what was seen, and the parts add up.
+  claim result.seen == tick * (books.open + books.closed).sum(account => account.latest.times.own)
+  claim result.estimated == tick * (books.open + books.closed).sum(account => account.estimated)
+  claim result.discarded == tick * books.discarded and result.reported == reported
+  claim if result.seen + result.estimated < aeon and 0s <= reported < aeon {
+    result.seen + result.estimated - result.left_running - result.discarded + result.unexplained
+      == reported
+  }
 
   seen = books.open.sum(account => account.seen()) + books.closed.sum(account => account.seen())
   estimated =

@@ -77,7 +77,11 @@ spec fn totals_of(accounts: [Account]) -> Int {
 pub fn Ledger.new() -> Ledger { Ledger {} }
 
 // Returns every account, at the position that is its id.
-pub fn Ledger.accounts(self) -> List<Account> { (@open + @closed).sorted_by(account => account.id) }
+pub fn Ledger.accounts(self) -> List<Account> {
+  claim is_permutation(result, @open + @closed)
+
+  (@open + @closed).sorted_by(account => account.id)
+}
 
 pub fn Ledger.record(edit self, sample: Sample) {
   require sample.known.size == @open.size

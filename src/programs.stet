@@ -17,8 +17,18 @@ pub fn Program.work(self) -> Int { @seen + @brief_children + @last_moments }
 
 // Each account has to be at the position that is its id. The busiest program comes first.
 pub fn of(accounts: [Account]) -> List<Program> {
+  // Each account is counted once, and its estimate stays out of what was seen.
+  claim result.sum(program => program.seen) == accounts.sum(account => account.latest.times.own)
+  claim result.sum(program => program.brief_children + program.last_moments)
+    == accounts.sum(account => account.estimated)
+
   var programs = Map<Text, Program>()
-  for account in accounts {
+  for at, account in accounts {
+    invariant programs.values().sum(program => program.seen)
+      == accounts[..at].sum(done => done.latest.times.own)
+    invariant programs.values().sum(program => program.brief_children + program.last_moments)
+      == accounts[..at].sum(done => done.estimated)
+
     name = account.latest.program
     edit program = programs.get_or_insert(name, Program { name })
     program.processes += 1
