@@ -29,7 +29,7 @@ spec fn newcomers_work(newcomers: [Sighting]) -> Int {
   newcomers.sum(sighting => sighting.times.own + sighting.times.children)
 }
 
-// Only one tree describes the readings, so rollup's proof covers every story that fits them.
+// Rollup's proof covers every story that fits the readings.
 proof fn no_story_has_less_work(open: [Account], known: [Sighting?], steps: [Step], ours: [Share]) {
   require describes(steps, open, known), rollup.is_ancestors_first(steps)
   require ours == rollup.roll_up(steps)
@@ -42,6 +42,7 @@ proof fn no_story_has_less_work(open: [Account], known: [Sighting?], steps: [Ste
     }
   } by {
     if describes(tree, open, known) and rollup.could_have_happened(tree, truth) {
+      // Only one tree describes them.
       prove tree == steps
       rollup.no_work_is_counted_twice(steps, truth)
     }
