@@ -33,6 +33,8 @@
   A child that's only glimpsed just after its fork has its parent's name.
 - On the timeline, a process joins the row of an ancestor that runs the same program. An estimate is
   drawn when the parent's total grew, which is when its children were waited for.
+- The usage at exit is rounded down to a hundredth of a second, and the orphans' part of it is what's
+  left after the command's, so that the printed rows add up.
 - A program is called out if its brief children did at least 5% of all the work, and at least 0.1s.
 - A sample is followed by a rest that's at least as long, and at least 1ms, whatever `--every` says.
 - If a reading can't be taken, as at the limit on open files, the build goes on and the report says so.
