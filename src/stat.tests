@@ -30,3 +30,13 @@ test "no name can change the other fields" (name: List<u8>) {
   expect parse(line(name))
     == parse(line("a")).map(plain => Stat { ..plain, name: name.utf8_lossy() })
 }
+
+test "a process that goes while it's being read is vanishing" {
+  // Linux printed this. The state is read first, so it may be any.
+  going = concat([
+    "29228 (h) {each("X", "Z", "R")} 0 -1 -1 0 -1 4227148 17 0 0 0 0 0 0 0 20 0 0 0 40459 0 0 0 0 ",
+    "0 0 0 0 0 0 0 0 1 0 0 17 0 0 0 0 0 0 0 0 0 0 0 0 0 0\n",
+  ])
+
+  expect parse(going)?.state == :vanishing
+}
