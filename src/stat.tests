@@ -40,3 +40,10 @@ test "a process that goes while it's being read is vanishing" {
 
   expect parse(going)?.state == :vanishing
 }
+
+// proc_pid_stat(5) gives the parent, the group, the session and the terminal as signed numbers.
+test "a line is read whatever its ids are" (parent: i32, group: i32, session: i32, terminal: i32) {
+  ids = "{parent} {group} {session} {terminal} {group}"
+  expect parse(line("a").replace("2303 2400 1520 0 -1", ids))
+    == parse(line("a")).map(plain => Stat { ..plain, parent_pid: parent, group })
+}

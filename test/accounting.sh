@@ -28,6 +28,10 @@ expect_exit 0 "$PROGRAM" --every 1ms ./workload chains
 expect_balanced
 if grep 'Less' err; then exit 1; fi
 
+# And here, many are waited for halfway through a read.
+expect_exit 0 "$PROGRAM" --every 1ms ./workload churn
+expect_balanced
+
 expect_exit 0 "$PROGRAM" ./workload discarding
 expect_balanced
 expect_between 'the discarded time' "$(amount 'Less never waited for')" -55 -48

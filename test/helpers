@@ -34,6 +34,12 @@ expect_between() {
 }
 
 # The kernel rounds four counters down for each process that the accountant waits for.
-expect_balanced() {
+expect_small_remainder() {
   expect_between 'the remainder' "$(amount Unexplained)" 0 $((4 * ${1:-1}))
+}
+
+# Nothing that a process does in the ordinary way is a reason to miss a reading.
+expect_balanced() {
+  expect_small_remainder "$@"
+  if grep 'readings were missed' err; then exit 1; fi
 }

@@ -27,5 +27,5 @@ expect_line err 'saw 1 process,'
   expect_exit 0 timeout 20 "$PROGRAM" --orphans wait sh -c 'for i in $(seq 100); do (sleep 1 &); done'
 )
 expect_line err 'Some readings were missed: .* open files'
-expect_balanced 101
+expect_small_remainder 101
 if grep 'Less' err; then exit 1; fi

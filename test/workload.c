@@ -71,6 +71,13 @@ static void chains(void) {
   }
 }
 
+// Scripts whose helpers exit at once.
+static void churn(void) {
+  for (int script = 0; script < 3; script++) {
+    if (child("script")) { helpers(5000, 0); _exit(0); }
+  }
+}
+
 // The kernel throws away the time of this process's child.
 static void discarding(void) {
   signal(SIGCHLD, SIG_IGN);
@@ -171,6 +178,7 @@ int main(int count, char **words) {
   else if (!strcmp(words[1], "threaded")) threaded(0);
   else if (!strcmp(words[1], "leaderless")) threaded(1);
   else if (!strcmp(words[1], "chains")) chains();
+  else if (!strcmp(words[1], "churn")) churn();
   else if (!strcmp(words[1], "discarding")) discarding();
   else if (!strcmp(words[1], "adopting")) adopting();
   else if (!strcmp(words[1], "orphaning")) orphaning();
