@@ -33,8 +33,8 @@ pub fn parse(line: [u8]) -> Stat? {
   Stat {
     name: name.utf8_lossy(),
     state: state_of(letter, threads),
-    parent_pid: try count(fields, 4),
-    group: try count(fields, 5),
+    parent_pid: try id(fields, 4),
+    group: try id(fields, 5),
     times: Times { own: try pair_total(fields, 14), children: try pair_total(fields, 16) },
     threads,
     started: try count(fields, 22),
@@ -52,6 +52,9 @@ fn state_of(letter: [u8], threads: Int) -> State {
 }
 
 fn number(fields: [[u8]], field: Int) -> u64? { (try fields.get(field - state_field)).to_u64() }
+
+// The kernel shows -1 for the group of a process that goes while it's being read.
+fn id(fields: [[u8]], field: Int) -> Int? { (try fields.get(field - state_field)).to_int() }
 
 fn count(fields: [[u8]], field: Int) -> Size? { Size.of(try number(fields, field)) }
 
