@@ -48,3 +48,8 @@ test "a script keeps its name, whatever options come before or after it" (
     expect program(runner, start + spelled("-m #,-m#,-um #", code) + after) == code.1.name
   }
 }
+
+// A panic here would end the build.
+test "any command line gets a name" (manual: Manual, letters: Text, words: List<Text>) {
+  _ = program(manual.command, [manual.command, "-{letters}"] + words)
+}
