@@ -45,6 +45,11 @@ process = start("echo ready; exec sleep 30")
 process.send_signal(signal.SIGHUP)
 expect_end(process, 128 + signal.SIGHUP)
 
+# A container's manager stops it with SIGPWR, and the build still has its report and its exit code.
+process = start(f"trap 'exit 9' {int(signal.SIGPWR)}; echo ready; for i in $(seq 300); do sleep 0.1; done")
+process.send_signal(signal.SIGPWR)
+expect_end(process, 9)
+
 # A signal ends the wait for an orphan, and the command's exit code is kept.
 process = start("sleep 30 > /dev/null 2>&1 & echo ready; exit 3", "--orphans", "wait")
 try:
