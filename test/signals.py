@@ -2,8 +2,12 @@
 # A build that's interrupted ends as it would have, and still gets its report.
 import os, select, signal, subprocess, sys, time
 
-RELAYED = [signal.SIGINT, signal.SIGQUIT, signal.SIGTERM, signal.SIGHUP, signal.SIGUSR1,
-           signal.SIGUSR2, signal.SIGALRM]
+# Every signal has to reach the command, but for job control and those that Stet can't catch.
+# SIGALRM comes last, since it ends the listener below.
+LEFT_OUT = "STOP TSTP TTIN TTOU CONT CHLD KILL ABRT TRAP ILL BUS FPE SEGV SYS PIPE XFSZ URG"
+STKFLT = 16
+others = signal.valid_signals() - {signal.Signals["SIG" + name] for name in LEFT_OUT.split()}
+RELAYED = sorted(others - {STKFLT, signal.SIGALRM}) + [signal.SIGALRM]
 
 def wait_until(is_so):
     deadline = time.monotonic() + 20
