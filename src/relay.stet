@@ -4,8 +4,9 @@ import sockets { SignalQueue }
 import tasks
 import unix { SignalKind }
 
-// Any of these would otherwise end this program, and the command with it.
-pub const relayed: List<SignalKind> = [:int, :quit, :term, :hup, :usr1, :usr2, :alrm]
+// Nearly any signal would otherwise end this program. Ctrl-Z has to stop it along with the command.
+pub const relayed: List<SignalKind> =
+  SignalKind.all.filter(kind => kind.can_be_received and kind is not :chld | :tstp | :cont)
 
 // `timeout` and systemd signal this program first, and the rest of the group a moment later.
 const grace = 100ms

@@ -36,7 +36,7 @@ fn hear(edit unheard: List<Sending>, now: Duration) -> List<SignalKind> {
 }
 
 type Target = us | group | others
-type Choice = Int where 0 <= it < 7
+type Choice = Int where 0 <= it < relayed.size
 type Skew = Int where -90 <= it <= 90
 type Steps = List<(Choice, Target, u8, Skew)> where it.size <= 8
 

@@ -19,7 +19,7 @@ pub type Witness {
 // The shell prints each signal's number, and repeats each line that it reads. A signal interrupts
 // `read`, which mustn't be taken for the end of its input.
 fn script(signals: [SignalKind]) -> Text {
-  traps = signals.map(kind => "trap 'echo {kind.number}; woken=1' {kind.name.upper_ascii()}; ")
+  traps = signals.map(kind => "trap 'echo {kind.number}; woken=1' {kind.number}; ")
   "{traps.join("")}while woken=; do read -r line && echo \"$line\" || [ \"$woken\" ] || exit; done"
 }
 
