@@ -21,6 +21,12 @@ expect_line err 'command not found'
 touch plain
 expect_exit 126 "$PROGRAM" ./plain
 
+# A script needs no #! line, as it doesn't in a shell.
+echo 'echo "built $1"; exit 5' > bare
+chmod +x bare
+expect_exit 5 "$PROGRAM" ./bare it
+expect_line out '^built it$'
+
 expect_exit 2 "$PROGRAM"
 expect_exit 0 "$PROGRAM" --help
 expect_line out usage
