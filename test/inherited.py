@@ -4,13 +4,13 @@ import os, resource, shutil, signal, subprocess
 
 ACCOUNTANT = [os.environ["PROGRAM"], "-o", "report"]
 
-def run(command, ignored):
+def run(command, ignored, path=os.environ["PATH"]):
     def prepare():
         for number in ignored: signal.signal(number, signal.SIG_IGN)
         os.umask(0o27)
         os.nice(1)
         resource.setrlimit(resource.RLIMIT_NOFILE, (200, resource.getrlimit(resource.RLIMIT_NOFILE)[1]))
-    variables = {"PATH": os.environ["PATH"], "odd-name": "kept", "BYTES": b"\xff"}
+    variables = {"PATH": path, "odd-name": "kept", "BYTES": b"\xff"}
     return subprocess.run(command, preexec_fn=prepare, env=variables, capture_output=True, timeout=20)
 
 def expect_same(command, ignored):
@@ -40,3 +40,26 @@ for ignored in [[], [signal.SIGPIPE], [signal.SIGXFSZ], [signal.SIGHUP, signal.S
 expect_same(["printenv"], [])
 if run(["/usr/bin/env", "--ignore-signal=PIPE", "true"], []).returncode == 0:
     expect_same(["printenv"], [signal.SIGPIPE])
+
+# Whatever kind of file the command is, and however it's named, it ends as it does in a shell.
+KINDS = {
+    "bare": (b'echo "$@"; exit 5', 0o755),
+    "script": (b'#!/bin/sh\necho "$@"; exit 6', 0o755),
+    "empty": (b"", 0o755),
+    "foreign": (b"\x7fELF" + bytes(100), 0o755),
+    "stranded": (b"#!/missing\n", 0o755),
+    "plain": (b"echo ran", 0o644),
+}
+os.makedirs("tools/folder")
+for name, (contents, mode) in KINDS.items():
+    with open(f"tools/{name}", "wb") as file: file.write(contents)
+    os.chmod(f"tools/{name}", mode)
+
+for ignored in [[], [signal.SIGPIPE]]:
+    for name in [*KINDS, "folder"]:
+        is_program = name in KINDS and KINDS[name][1] == 0o755
+        for word in [f"tools/{name}", name] if is_program else [f"tools/{name}"]:
+            command, path = [word, "a b", "-x"], "tools:" + os.environ["PATH"]
+            plain = run(["sh", "-c", '"$0" "$@"', *command], ignored, path)
+            followed = run(ACCOUNTANT + command, ignored, path)
+            assert (plain.returncode, plain.stdout) == (followed.returncode, followed.stdout), (plain, followed)
