@@ -72,6 +72,12 @@ fn start(command: Command) -> exec.Child {
   }
 }
 
+// The kernel won't run a script that has no #! line, so a shell is asked to.
+fn start_by_shell(program: Setting, arguments: [Text]) -> exec.Child {
+  words: List<Text> = ["-c", `exec "$0" "$@"`, "{program}"]
+  start(exec.any_program("/bin/sh", words + arguments)) catch _ { fail CannotStart.not_runnable }
+}
+
 // A child only gets these if they're named, and the build may be of a Stet program.
 fn stet_variables() -> List<exec.Variable> {
   Env.names().filter(name => name.starts_with("STET_")).filter_map(name => {
@@ -133,7 +139,7 @@ pub fn run(program: Setting, arguments: [Text], pace: Duration, orphans: Orphans
 
     // A build that's interrupted still gets its report.
     sockets.receive_signals(relay.relayed, signals => {
-      child = start(command)
+      child = start(command) catch :not_runnable { start_by_shell(program, arguments) }
       (_, is_interrupted) = tasks.race(
         () => runner.follow(child),
         () => pass_on_signals(

@@ -38,7 +38,8 @@ for ignored in [[], [signal.SIGPIPE], [signal.SIGXFSZ], [signal.SIGHUP, signal.S
 
 # Where env can't ignore a signal, a shell does, and it may change the variables.
 expect_same(["printenv"], [])
-if run(["/usr/bin/env", "--ignore-signal=PIPE", "true"], []).returncode == 0:
+env_can_ignore = run(["/usr/bin/env", "--ignore-signal=PIPE", "true"], []).returncode == 0
+if env_can_ignore:
     expect_same(["printenv"], [signal.SIGPIPE])
 
 # Whatever kind of file the command is, and however it's named, it ends as it does in a shell.
@@ -60,6 +61,9 @@ for ignored in [[], [signal.SIGPIPE]]:
         is_program = name in KINDS and KINDS[name][1] == 0o755
         for word in [f"tools/{name}", name] if is_program else [f"tools/{name}"]:
             command, path = [word, "a b", "-x"], "tools:" + os.environ["PATH"]
-            plain = run(["sh", "-c", '"$0" "$@"', *command], ignored, path)
+            # env, which keeps SIGPIPE ignored, takes another machine's binary for a script.
+            is_for_env = name == "foreign" and ignored and env_can_ignore
+            starter = ["/usr/bin/env"] if is_for_env else ["sh", "-c", '"$0" "$@"']
+            plain = run(starter + command, ignored, path)
             followed = run(ACCOUNTANT + command, ignored, path)
             assert (plain.returncode, plain.stdout) == (followed.returncode, followed.stdout), (plain, followed)
