@@ -16,6 +16,14 @@ expect_between "the script's estimate" "$(amount 'script +[0-9]+ ' 2)" 95 200
 expect_line err '^    \(estimated\) +.*(░|▒|▓).* ~[0-9.]+s$'
 expect_line err '^script spent an estimated ~'
 
+# The helpers are still the script's once it has turned into another program.
+expect_exit 0 "$PROGRAM" ./workload handing_over
+expect_balanced
+expect_line err '^script spent an estimated ~'
+expect_between "the script's estimate" "$(amount 'script +[0-9]+ ' 2)" 55 120
+expect_line err '^  sleep  +·'
+if grep '^sleep spent' err; then exit 1; fi
+
 # A compiler is seen if another thread starts it, even once the first thread has ended.
 for workload in threaded leaderless; do
   expect_exit 0 "$PROGRAM" ./workload $workload

@@ -43,6 +43,15 @@ static void mixed(void) {
   if (child("script")) { helpers(500, 2); linger(); _exit(0); }
 }
 
+// A script runs tiny helpers, and then turns into its last command, as bash -c does.
+static void handing_over(void) {
+  prctl(PR_SET_NAME, "script");
+  helpers(300, 2);
+  linger();
+  execlp("sleep", "sleep", "0.3", NULL);
+  abort();
+}
+
 static void *compile(void *unused) {
   if (child("compiler")) { burn(500); linger(); _exit(0); }
   wait_for_all();
@@ -175,6 +184,7 @@ static void crowd(void) {
 int main(int count, char **words) {
   if (count != 2) return 2;
   else if (!strcmp(words[1], "mixed")) mixed();
+  else if (!strcmp(words[1], "handing_over")) handing_over();
   else if (!strcmp(words[1], "threaded")) threaded(0);
   else if (!strcmp(words[1], "leaderless")) threaded(1);
   else if (!strcmp(words[1], "chains")) chains();
