@@ -99,34 +99,48 @@ test "a script's runs are added up, and its glimpsed helpers are named" {
 // The larger amounts take the figures past a minute, and past the width of their columns.
 type Scale = ticks | minutes | days
 type Name = make | cc | sed | script
-data Change { has_gone: Bool, own: u8, children: u8 }
+data Change { has_gone: Bool = false, own: u8 = 0, children: u8 = 0, becomes: Name? = none }
 data Birth { name: Name, parent: u8, own: u8, children: u8 }
 data Round { changes: List<Change>, births: List<Birth> } where births.size <= 6
 
 data Build { rounds: List<Round>, scale: Scale, command_micros: u32, orphan_micros: u32 }
   where rounds.size <= 6
 
-// Returns the run, and each program's own time as the samples showed it.
-fn run_of(build: Build) -> (Run, Map<Text, Int>) {
+// How much the times grew while the samples showed a process as some program.
+data Growth { own: Int = 0, children: Int = 0 }
+
+fn show(edit shown: Map<Text, Growth>, program: Str, own: Int, children: Int) {
+  edit growth = shown.get_or_insert(program, Growth {})
+  growth.own += own
+  growth.children += children
+}
+
+fn seen_in(shown: Map<Text, Growth>) -> Int { shown.values().sum(growth => growth.own) }
+
+fn run_of(build: Build) -> (Run, Map<Text, Growth>) {
   unit = match build.scale {
     :ticks => 1
     :minutes => 601
     :days => 100_003
   }
 
-  var books = Ledger.new(), shown = Map<Text, Int>(), pids = 1
+  var books = Ledger.new(), shown = Map<Text, Growth>(), pids = 1
   for at, round in build.rounds {
     var sample = Sample { at: 1s * (at + 1) }
     for position, account in books.open {
-      change = round.changes.get(position) else Change { has_gone: false, own: 0, children: 0 }
+      change = round.changes.get(position) else Change {}
       last = account.latest
       times = Times {
         own: last.times.own + unit * change.own,
         children: last.times.children + unit * change.children,
       }
 
-      sample.known.push(if change.has_gone { none } else { Sighting { ..last, times } })
-      if not change.has_gone { shown.get_or_insert(last.program, 0) += unit * change.own }
+      var now = Sighting { ..last, times }
+      if change.becomes is some(name) { now = named(name.name, now) }
+      sample.known.push(if change.has_gone { none } else { now })
+      if not change.has_gone {
+        show(edit shown, now.program, unit * change.own, unit * change.children)
+      }
     }
 
     for birth in round.births {
@@ -134,7 +148,7 @@ fn run_of(build: Build) -> (Run, Map<Text, Int>) {
       pids += 1
       process = sighting(pids, parent_pid, unit * birth.own, unit * birth.children)
       sample.newcomers.push(named(birth.name.name, process))
-      shown.get_or_insert(birth.name.name, 0) += unit * birth.own
+      show(edit shown, birth.name.name, unit * birth.own, unit * birth.children)
     }
 
     books.record(sample)
@@ -203,7 +217,7 @@ test "the timeline has all the work, with estimates marked and on rows of their 
       == (not total.is_marked and total.hundredths > 0)
   }
 
-  expect (seen, estimated) == (shown.values().sum(), estimated_in(run))
+  expect (seen, estimated) == (seen_in(shown), estimated_in(run))
 }
 
 test "each program's seen work is its own, and whatever has an estimate in it is marked" (
@@ -216,15 +230,20 @@ test "each program's seen work is its own, and whatever has an estimate in it is
   for line in section(report, "BY PROGRAM") {
     [name, _, own, brief, last, share] = cells(line) else panic("a row has six cells")
     expect [own, brief, last].map(cell => figure(cell).is_marked) == [false, true, true]
-    if shown.get(name) is some(ticks) { expect figure(own).hundredths == ticks }
 
+    // A program is only charged for what happened while a process was running it.
     unseen = figure(brief).hundredths + figure(last).hundredths
+    if shown.get(name) is some(growth) {
+      expect figure(own).hundredths == growth.own
+      expect unseen <= growth.children
+    }
+
     expect share.starts_with("~") == (unseen > 0)
     seen += figure(own).hundredths
     estimated += unseen
   }
 
-  expect (seen, estimated) == (shown.values().sum(), estimated_in(run))
+  expect (seen, estimated) == (seen_in(shown), estimated_in(run))
   for line in report.lines().filter(line => line.contains(" spent ")) {
     for word in line.words() {
       if word.bytes.any(byte => byte.is_digit()) { expect word.starts_with("~") }
@@ -239,7 +258,7 @@ test "the sum adds up as it's printed, to the usage at exit" (build: Build) {
   amounts = rows.map(row => figure(row[1]).hundredths)
   total = rows.find_where(row => row[0] == "Reported at exit") else panic("it has a total")
 
-  expect (rows[0][0], amounts[0]) == ("Seen in samples", shown.values().sum())
+  expect (rows[0][0], amounts[0]) == ("Seen in samples", seen_in(shown))
   expect (rows[1][0], amounts[1]) == ("Estimated", estimated_in(run))
   expect rows[total - 1][0] == "Unexplained"
   expect amounts[..total].sum() == amounts[total]
