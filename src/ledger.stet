@@ -2,6 +2,7 @@
 part ledger_proofs
 
 import ./rollup { Share, Step, Ticks, Times }
+import ./stint { Burst, Stint }
 
 // What a sample found out about one process. Moments are counted from the start of the run.
 pub data Sighting {
@@ -9,6 +10,8 @@ pub data Sighting {
   parent_pid: Int,
   program: Text = "",
   command_line: Text = "",
+  // These move when it runs another program, but not when it only changes its name.
+  arguments_at: (u64, u64) = (0, 0),
   started: Duration = 0s,
   times: Times = Times {},
   // It has exited, and its parent has yet to wait for it.
@@ -22,34 +25,27 @@ pub data Sighting {
 // that have gone has to be in their ancestors' already. The sampler sees to that.
 pub data Sample { at: Duration, known: List<Sighting?> = [], newcomers: List<Sighting> = [] }
 
-// The work that an account was charged between two moments.
-pub data Burst { from: Duration, to: Duration, seen: Ticks, estimated: Ticks }
-
 pub type Account {
   // Accounts are numbered from 0, in the order that their processes were first seen.
   pub readonly id: Size,
   // The parent that it had when it was first seen. The command has none, and nor has an orphan.
   pub readonly parent: Size?,
   pub readonly latest: Sighting,
-  // When it was last seen running, or first seen to have exited.
-  pub readonly until: Duration,
-  pub readonly samples: Int = 0,
   // The work below it that nobody saw.
   pub readonly estimated: Ticks = 0,
-  // The part of that which was probably done by known children, after their last sample.
-  pub readonly last_moments: Ticks = 0,
   // The work that the latest sample charged to it.
   recent_work: Int = 0,
-  pub readonly bursts: List<Burst> = [],
+  // What it did as each of the programs that it ran.
+  pub readonly earlier: List<Stint> = [],
+  pub readonly current: Stint,
 }
   // No process is charged for more unseen work than its own total for its children shows.
-  claim @last_moments <= @estimated <= @latest.times.children
-  // The timeline is drawn from the bursts, which have each tick once, as seen or as estimated.
-  claim @bursts.sum(burst => burst.seen) == @latest.times.own
-  claim @bursts.sum(burst => burst.estimated) == @estimated
+  claim @estimated <= @latest.times.children
+  // Its stints have each tick once, as seen or as estimated.
+  claim @earlier.sum(stint => stint.seen) + @current.seen == @latest.times.own
+  claim @earlier.sum(stint => stint.estimated) + @current.estimated == @estimated
 
 pub fn Account.seen(self) -> Ticks { @latest.times.own }
-pub fn Account.work(self) -> Int { @seen() + @estimated }
 
 pub type Ledger {
   // The processes that were there at the latest sample, parents first, and those that have gone.
@@ -194,7 +190,7 @@ fn Ledger.admit(edit self, newcomers: [Sighting], now: Duration) {
       id,
       parent: copy ids.get(sighting.parent_pid),
       latest: Sighting { pid: sighting.pid, parent_pid: sighting.parent_pid },
-      until: now,
+      current: Stint.new(sighting.started),
     }
 
     estimate = Estimate { all: sighting.times.children, last_moments: 0 }
@@ -272,21 +268,31 @@ fn Account.charged(
   require sighting.times.own >= @seen()
   require @estimated + estimate.all <= sighting.times.children
 
-  var bursts = take @bursts
+  is_new_stint = @has_moved_on(sighting)
+  var earlier = take @earlier, current = take @current
+  if is_new_stint { earlier.push(replace(edit current, Stint.new(from))) }
+
   seen = sighting.times.own - @latest.times.own
-  if seen + estimate.all > 0 {
-    bursts.push(Burst { from, to, seen, estimated: estimate.all })
-  }
+  current.charge(Burst { from, to, seen, estimated: estimate.all }, estimate.last_moments)
+  current.program = sighting.program
+  current.command_line = sighting.command_line
+  if not @latest.has_exited { current.until = to }
 
   Account {
     id: @id,
     parent: @parent,
-    until: if @latest.has_exited { @until } else { to },
-    samples: @samples + 1,
     latest: sighting,
     estimated: @estimated + estimate.all,
-    last_moments: @last_moments + estimate.last_moments,
     recent_work: seen + estimate.all,
-    bursts,
+    earlier,
+    current,
   }
+}
+
+// Whether the process has turned into another program. A glimpse of it between its fork and its
+// exec isn't worth a stint.
+fn Account.has_moved_on(self, sighting: Sighting) -> Bool {
+  sighting.program != @latest.program
+    and sighting.arguments_at != @latest.arguments_at
+    and (@current.samples > 1 or @current.work() > 0)
 }

@@ -19,8 +19,8 @@ test "a child's time isn't counted again in its parent, or in its grandparent" {
 
   expect charges(books) == [(2, 0), (3, 40), (90, 0)]
   expect (books.collected, books.discarded) == (135, 0)
-  expect books.accounts().map(account => account.until) == [3s, 2s, 1s]
-  expect books.accounts()[1].bursts == [
+  expect books.accounts().map(account => account.current.until) == [3s, 2s, 1s]
+  expect books.accounts()[1].current.bursts == [
     Burst { from: 0s, to: 1s, seen: 2, estimated: 0 },
     Burst { from: 1s, to: 2s, seen: 1, estimated: 40 },
   ]
@@ -90,8 +90,8 @@ test "a busy child's last moments aren't taken for tiny helpers, and an idle one
     newcomers: [sighting(8, 5, 0)],
   })
 
-  expect (books.open[0].estimated, books.open[0].last_moments) == (60, 60)
+  expect (books.open[0].estimated, books.open[0].current.last_moments) == (60, 60)
 
   books.record(Sample { at: 4s, known: [sighting(5, 1, 0, 330), none] })
-  expect (books.open[0].estimated, books.open[0].last_moments) == (140, 60)
+  expect (books.open[0].estimated, books.open[0].current.last_moments) == (140, 60)
 }

@@ -1,5 +1,5 @@
-// Adds up the accounts by program, so that a script that runs a thousand times stands out.
-import ./ledger { Account }
+// Adds up the work by program, so that a script that runs a thousand times stands out.
+import ./roster { Entry }
 
 pub data Program {
   name: Text,
@@ -15,29 +15,30 @@ pub data Program {
 
 pub fn Program.work(self) -> Int { @seen + @brief_children + @last_moments }
 
-// Each account has to be at the position that is its id. The busiest program comes first.
-pub fn of(accounts: [Account]) -> List<Program> {
-  // Each account is counted once, and its estimate stays out of what was seen.
-  claim result.sum(program => program.seen) == accounts.sum(account => account.latest.times.own)
+// The busiest program comes first.
+pub fn of(entries: [Entry]) -> List<Program> {
+  // Each entry is counted once, and its estimate stays out of what was seen.
+  claim result.sum(program => program.seen) == entries.sum(entry => entry.stint.seen)
   claim result.sum(program => program.brief_children + program.last_moments)
-    == accounts.sum(account => account.estimated)
+    == entries.sum(entry => entry.stint.estimated)
 
   var programs = Map<Text, Program>()
-  for at, account in accounts {
+  for at, entry in entries {
     invariant programs.values().sum(program => program.seen)
-      == accounts[..at].sum(done => done.latest.times.own)
+      == entries[..at].sum(done => done.stint.seen)
     invariant programs.values().sum(program => program.brief_children + program.last_moments)
-      == accounts[..at].sum(done => done.estimated)
+      == entries[..at].sum(done => done.stint.estimated)
 
-    name = account.latest.program
+    stint = entry.stint
+    name = stint.program
     edit program = programs.get_or_insert(name, Program { name })
     program.processes += 1
-    program.seen += account.seen()
-    program.brief_children += account.estimated - account.last_moments
-    program.last_moments += account.last_moments
+    program.seen += stint.seen
+    program.brief_children += stint.estimated - stint.last_moments
+    program.last_moments += stint.last_moments
 
-    if account.samples == 1 and account.parent is some(id) {
-      parent = accounts[id].latest.program
+    if entry.is_glimpsed and entry.parent is some(id) {
+      parent = entries[id].stint.program
       programs.get_or_insert(parent, Program { name: parent }).glimpsed.increment(name)
     }
   }

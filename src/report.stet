@@ -5,6 +5,7 @@ import ./amounts { estimate, share, time }
 import ./balance
 import ./programs { Program }
 import ./rollup { tick }
+import ./roster
 import ./runner { Run }
 import ./timeline
 import ./tracks
@@ -13,16 +14,16 @@ import ./tracks
 pub data Look { grouping: tracks.Grouping, rows: Int, width: timeline.Width }
 
 pub fn text(run: Run, look: Look) -> Text {
-  accounts = run.books.accounts()
-  busiest = programs.of(accounts)
+  entries = roster.of(run.books.accounts())
+  busiest = programs.of(entries)
   rows = match look.grouping {
-    :programs => tracks.by_program(accounts, look.rows)
-    :processes => tracks.by_process(accounts, look.rows)
+    :programs => tracks.by_program(entries, look.rows)
+    :processes => tracks.by_process(entries, look.rows)
   }
 
   sections = [
     heading(run),
-    timeline.draw(accounts, rows, run.books.sampled_at, look.width),
+    timeline.draw(entries, rows, run.books.sampled_at, look.width),
     command_lines(rows),
     by_program(busiest, look.rows),
     findings(busiest),

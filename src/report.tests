@@ -79,7 +79,7 @@ test "a script's runs are added up, and its glimpsed helpers are named" {
     ],
   })
 
-  busiest = programs.of(books.accounts())
+  busiest = programs.of(roster.of(books.accounts()))
   expect by_program(busiest, 2) == """
     BY PROGRAM  Processes   Seen  Brief children  Children's last moments  Share
     gen\u{fffd}.sh             2  0.30s          ~8.00s                   ~0.00s   ~88%
@@ -136,7 +136,10 @@ fn run_of(build: Build) -> (Run, Map<Text, Growth>) {
       }
 
       var now = Sighting { ..last, times }
-      if change.becomes is some(name) { now = named(name.name, now) }
+      if change.becomes is some(name) {
+        now = Sighting { ..now, program: name.name, arguments_at: (u64(at), 0) }
+      }
+
       sample.known.push(if change.has_gone { none } else { now })
       if not change.has_gone {
         show(edit shown, now.program, unit * change.own, unit * change.children)

@@ -176,6 +176,7 @@ fn Watched.sighting(self, began: Duration) -> Sighting {
     parent_pid: @stat.parent_pid,
     program: naming.program(@stat.name, @arguments),
     command_line: @arguments.join(" "),
+    arguments_at: @stat.arguments_at,
     // Start times are rounded down to a tick, so the command's can come before the run's.
     started: max(tick * @stat.started - began, 0s),
     times: @stat.times,

@@ -5,9 +5,11 @@ fn real_process(account: Account) -> Size {
   Size(account.latest.program.to_int() else panic("the fake names a process after its position"))
 }
 
+fn charged_to(account: Account) -> Int { account.seen() + account.estimated }
+
 fn expect_honest(books: Ledger, truth: [Truth]) {
   accounts = books.accounts()
-  expect accounts.sum(account => account.work())
+  expect accounts.sum(account => charged_to(account))
     <= truth.filter(process => not process.is_stranger).sum(process => process.times.own)
 
   // Each account is one process of the build's, and no process has two.
@@ -17,7 +19,7 @@ fn expect_honest(books: Ledger, truth: [Truth]) {
     expect not process.is_stranger
     expect account.latest.command_line.is_empty()
       or account.latest.command_line == account.latest.program
-    expect account.bursts.sum(burst => burst.seen) <= process.times.own
+    expect account.current.bursts.sum(burst => burst.seen) <= process.times.own
     expect account.estimated <= process.times.children
   }
 }
@@ -49,7 +51,7 @@ fn follow_build(edit kernel: FakeKernel) -> Ledger {
 // The work that was charged to a process, and to those whose time really rolled up into it.
 fn charged_below(accounts: [Account], truth: [Truth]) -> List<Int> {
   var charged = List.filled(truth.size, 0)
-  for account in accounts { charged[real_process(account)] = account.work() }
+  for account in accounts { charged[real_process(account)] = charged_to(account) }
   for at, process in reverse truth {
     if process.parent is some(parent) { charged[parent] += charged[at] }
   }
@@ -65,7 +67,7 @@ test "every tick is counted exactly once, whenever processes exit" (
   books = follow_build(edit kernel)
   worked =
     kernel.truth().filter(process => not process.is_stranger).sum(process => process.times.own)
-  expect books.accounts().sum(account => account.work()) == worked
+  expect books.accounts().sum(account => charged_to(account)) == worked
   expect (books.collected, books.discarded) == (worked, 0)
 }
 

@@ -2,7 +2,7 @@
 import printf
 import unicode
 import ./amounts { estimate, time }
-import ./ledger { Account }
+import ./roster { Entry }
 import ./rollup { tick }
 import ./tracks { Track }
 
@@ -18,17 +18,17 @@ const min_total_columns = 11
 // The narrowest that leaves room for a label, a total and a picture.
 pub type Width = Int where 50 <= it <= 10_000, "has to be from 50 to 10,000"
 
-pub fn draw(accounts: [Account], rows: [Track], length: Duration, width: Width) -> Text {
-  if accounts.is_empty() or length == 0s { return "" }
+pub fn draw(entries: [Entry], rows: [Track], length: Duration, width: Width) -> Text {
+  if entries.is_empty() or length == 0s { return "" }
 
   labels = rows.map(track => printf.replace_control_chars(track.label))
   widths = labels.map(label => max(unicode.display_width(label), estimate_label(label).size))
   widest = widths.max() else 0
   label_columns = min(widest, width / 3)
-  all_work = tick * accounts.sum(account => account.work())
+  all_work = tick * entries.sum(entry => entry.stint.work())
   total_columns = max(min_total_columns, estimate(all_work).size + 1)
   columns = width - label_columns - total_columns - 1
-  cells = rows.map(track => cells_of(track, accounts, length, columns))
+  cells = rows.map(track => cells_of(track, entries, length, columns))
 
   // Every row has the same scale, so that they can be compared.
   var full = 1.0
@@ -38,11 +38,11 @@ pub fn draw(accounts: [Account], rows: [Track], length: Duration, width: Width) 
 
   var text = line("TIMELINE", label_columns, axis(length, columns), "")
   for at, track in rows {
-    seen = tick * track.members.sum(id => accounts[id].seen())
+    seen = tick * track.members.sum(id => entries[id].stint.seen)
     picture = cells[at].map(cell => seen_mark(cell, full)).join("")
     text.add(line(labels[at], label_columns, picture, time(seen).pad_start(total_columns)))
 
-    estimated = tick * track.members.sum(id => accounts[id].estimated)
+    estimated = tick * track.members.sum(id => entries[id].stint.estimated)
     if estimated > 0s {
       shading = cells[at].map(cell => mark(shades, cell.estimated, full) else " ").join("")
       total = estimate(estimated).pad_start(total_columns)
@@ -73,17 +73,17 @@ fn mark(marks: [Text], amount: F64, full: F64) -> Text? {
   marks[(amount / full * F64(marks.size)).ceil().to_int_clamped(1, marks.size) - 1]
 }
 
-fn cells_of(track: Track, accounts: [Account], length: Duration, columns: Int) -> List<Cell> {
+fn cells_of(track: Track, entries: [Entry], length: Duration, columns: Int) -> List<Cell> {
   var cells = List.filled(columns, Cell {})
   column_seconds = length.float_seconds() / F64(columns)
   processors_per_tick = tick.float_seconds() / column_seconds
   for id in track.members {
-    account = accounts[id]
-    spread(account.latest.started, account.until, column_seconds, columns, (column, _) => {
+    stint = entries[id].stint
+    spread(stint.from, stint.until, column_seconds, columns, (column, _) => {
       cells[column].is_alive = true
     })
 
-    for burst in account.bursts {
+    for burst in stint.bursts {
       spread(burst.from, burst.to, column_seconds, columns, (column, part) => {
         cells[column].seen += F64(burst.seen) * part * processors_per_tick
         cells[column].estimated += F64(burst.estimated) * part * processors_per_tick

@@ -1,5 +1,6 @@
 import ./ledger { Ledger, Sample, Sighting }
 import ./rollup { Ticks, Times }
+import ./roster
 
 // A script runs tiny helpers for 10 seconds, and then a compiler works for 10 more.
 fn build() -> Ledger {
@@ -31,8 +32,8 @@ fn build() -> Ledger {
 }
 
 test "estimates get a row and a look of their own" {
-  accounts = build().accounts()
-  expect draw(accounts, tracks.by_program(accounts, 9), 20s, 59) == """
+  entries = roster.of(build().accounts())
+  expect draw(entries, tracks.by_program(entries, 9), 20s, 59) == """
     TIMELINE        |0s             |10s
     make            ································      0.00s
       gen\u{fffd}.sh       ▁▁▁▁▁▁▁▁▁▁▁▁▁▁▁▁                      1.00s
@@ -55,8 +56,8 @@ test "all of a stretch of time is drawn, and inside the picture" (from: u16, to:
 }
 
 test "rows fit the width, however long the build is" (width: Width, extra_seconds: u32) {
-  accounts = build().accounts()
-  lines = draw(accounts, tracks.by_program(accounts, 9), 20s + 1s * extra_seconds, width)
+  entries = roster.of(build().accounts())
+  lines = draw(entries, tracks.by_program(entries, 9), 20s + 1s * extra_seconds, width)
   for row in lines.lines().first_items(5) { expect unicode.display_width(row) <= width }
 }
 
@@ -64,8 +65,8 @@ test "a long total neither touches its picture nor overruns the width" {
   var books = Ledger.new()
   script = Sighting { pid: 5, parent_pid: 1, times: Times { children: 6_000_000 } }
   books.record(Sample { at: 1h, newcomers: [script] })
-  accounts = books.accounts()
-  picture = draw(accounts, tracks.by_program(accounts, 9), 1h, 50)
+  entries = roster.of(books.accounts())
+  picture = draw(entries, tracks.by_program(entries, 9), 1h, 50)
   row = picture.lines()[2]
   expect row.ends_with("▓ ~1000m00.00s") and unicode.display_width(row) == 50
 }

@@ -1,9 +1,9 @@
-// Groups the accounts into the rows of the timeline.
-import ./ledger { Account }
+// Groups the entries into the rows of the timeline.
+import ./roster { Entry }
 
 pub type Grouping = programs | processes
 
-// `members` are the ids of the accounts that are drawn on it. `detail` is too long for a label.
+// `members` are the ids of the entries that are drawn on it. `detail` is too long for a label.
 pub data Track { label: Text, members: List<Size>, detail: Text = "" }
 
 type Branch {
@@ -17,9 +17,9 @@ type Branch {
 }
 
 // A build may start thousands of compilers, so this has one track for each program below each
-// other, as a flame graph does. Each account has to be at the position that is its id.
-pub fn by_program(accounts: [Account], rows: Int) -> List<Track> {
-  branches = grow_branches(accounts)
+// other, as a flame graph does.
+pub fn by_program(entries: [Entry], rows: Int) -> List<Track> {
+  branches = grow_branches(entries)
 
   // A branch has no more work than its parent, and comes after it, so its parent is always kept
   // too.
@@ -35,13 +35,13 @@ pub fn by_program(accounts: [Account], rows: Int) -> List<Track> {
   with_others(tracks, ranked[kept.size..].flat_map(at => copy branches[at].members))
 }
 
-fn grow_branches(accounts: [Account]) -> List<Branch> {
+fn grow_branches(entries: [Entry]) -> List<Branch> {
   var branches = List<Branch>(), branch_of = List<Size>()
   var places = Map<(Size?, Bool, Text), Size>()
-  for account in accounts {
-    program = account.latest.program
-    parent = account.parent.map(id => branch_of[id])
-    is_orphan = parent is none and account.id > 0
+  for entry in entries {
+    program = entry.stint.program
+    parent = entry.parent.map(id => branch_of[id])
+    is_orphan = parent is none and entry.id > 0
     at: Size = same_program_above(branches, parent, program)
       else places.get_or_insert((parent, is_orphan, program), branches.size)
     if at == branches.size {
@@ -49,8 +49,8 @@ fn grow_branches(accounts: [Account]) -> List<Branch> {
       branches.push(Branch { program, is_orphan, parent, depth })
     }
 
-    branches[at].members.push(account.id)
-    branches[at].work += account.work()
+    branches[at].members.push(entry.id)
+    branches[at].work += entry.stint.work()
     branch_of.push(at)
   }
 
@@ -76,12 +76,12 @@ fn label(branch: Branch) -> Text {
 }
 
 // Has a track for each of the busiest processes, in the order that they were found.
-pub fn by_process(accounts: [Account], rows: Int) -> List<Track> {
-  ranked = accounts.map(account => account.id).sorted_by(id => -accounts[id].work())
+pub fn by_process(entries: [Entry], rows: Int) -> List<Track> {
+  ranked = entries.map(entry => entry.id).sorted_by(id => -entries[id].stint.work())
   kept = ranked.first_items(rows).sorted()
   tracks = kept.map(id => {
-    process = accounts[id].latest
-    Track { label: "{process.pid} {process.program}", members: [id], detail: process.command_line }
+    stint = entries[id].stint
+    Track { label: "{entries[id].pid} {stint.program}", members: [id], detail: stint.command_line }
   })
 
   with_others(tracks, ranked[kept.size..])

@@ -2,18 +2,18 @@ import ./ledger { Ledger, Sample, Sighting }
 import ./rollup { Ticks, Times }
 
 // Each process is its program, its parent's number and its time. They're numbered from 10.
-fn accounts_of(processes: [(Text, Int, Ticks)]) -> List<Account> {
+fn entries_of(processes: [(Text, Int, Ticks)]) -> List<Entry> {
   var books = Ledger.new(), newcomers = List<Sighting>()
   for at, (program, parent_pid, own) in processes {
     newcomers.push(Sighting { pid: 10 + at, parent_pid, program, times: Times { own } })
   }
 
   books.record(Sample { at: 1s, newcomers })
-  books.accounts()
+  roster.of(books.accounts())
 }
 
-fn build() -> List<Account> {
-  accounts_of([
+fn build() -> List<Entry> {
+  entries_of([
     ("make", 1, 0),
     ("gcc", 10, 0),
     ("sh -c", 10, 1),
@@ -35,11 +35,10 @@ expect labels(by_program(build(), 3)) == ["make ×2", "  gcc ×2", "    cc1 ×2"
 expect labels(by_process(build(), 3)) == ["15 cc1", "16 cc1", "17 make", "(5 others)"]
 
 test "every process is on exactly one track" (processes: List<(u8, u8, u8)>, rows: u8) {
-  accounts = accounts_of(
+  entries = entries_of(
     processes.map(((name, parent, own)) => ("{name % 4}", 9 + Int(parent % 8), Ticks(own)))
   )
-  for tracks in [by_program(accounts, rows % 8), by_process(accounts, rows % 8)] {
-    expect tracks.flat_map(track => copy track.members).sorted()
-      == accounts.map(account => account.id)
+  for tracks in [by_program(entries, rows % 8), by_process(entries, rows % 8)] {
+    expect tracks.flat_map(track => copy track.members).sorted() == entries.map(entry => entry.id)
   }
 }

@@ -1,0 +1,62 @@
+// Lists who ran when. A process has an entry for each program that it ran, so a script that ends by
+// turning into another program keeps its own work.
+import ./ledger { Account }
+import ./stint { Stint }
+
+pub data Entry {
+  // Its position in the list.
+  id: Size,
+  // The entry that started it, which comes earlier. That's the process's previous one, if any.
+  parent: Size?,
+  pid: Int,
+  // Its process was seen in just one sample.
+  is_glimpsed: Bool,
+  stint: Stint,
+}
+
+// Each account has to be at the position that is its id.
+pub fn of(accounts: [Account]) -> List<Entry> {
+  // Each account's work is listed once, and its estimate stays out of what was seen.
+  claim result.sum(entry => entry.stint.seen) == accounts.sum(account => account.latest.times.own)
+  claim result.sum(entry => entry.stint.estimated) == accounts.sum(account => account.estimated)
+
+  var entries = List<Entry>(), first_entry = List<Size>()
+  for at, account in accounts {
+    invariant entries.sum(entry => entry.stint.seen)
+      == accounts[..at].sum(done => done.latest.times.own)
+    invariant entries.sum(entry => entry.stint.estimated)
+      == accounts[..at].sum(done => done.estimated)
+
+    first_entry.push(entries.size)
+    started = account.latest.started
+    parent = account.parent.map(id => Size(first_entry[id] + stint_at(accounts[id], started)))
+    entries.append(entries_of(account, entries.size, parent))
+  }
+
+  entries
+}
+
+// How many of a process's stints had ended by then.
+fn stint_at(account: Account, moment: Duration) -> Size {
+  account.earlier.partition_point(stint => stint.until < moment)
+}
+
+fn entries_of(account: Account, first_id: Size, parent: Size?) -> List<Entry> {
+  stints = account.earlier + [account.current]
+  var entries = List<Entry>()
+  for at, stint in stints {
+    invariant entries.sum(entry => entry.stint.seen) == stints[..at].sum(done => done.seen)
+    invariant entries.sum(entry => entry.stint.estimated)
+      == stints[..at].sum(done => done.estimated)
+
+    entries.push(Entry {
+      id: first_id + at,
+      parent: if at == 0 { parent } else { Size(first_id + at - 1) },
+      pid: account.latest.pid,
+      is_glimpsed: stints.size == 1 and stint.samples == 1,
+      stint,
+    })
+  }
+
+  entries
+}

@@ -1,0 +1,61 @@
+import ./ledger { Ledger, Sample, Sighting }
+import ./rollup { Ticks, Times }
+
+// Each program has its arguments in a place of its own.
+fn running(program: Str, own: Ticks, children: Ticks = 0) -> Sighting {
+  Sighting {
+    pid: 5,
+    parent_pid: 1,
+    program,
+    arguments_at: (u64(program.size), 0),
+    times: Times { own, children },
+  }
+}
+
+// Follows one process, with a sample every second.
+fn entries_for(sightings: [Sighting]) -> List<Entry> {
+  var books = Ledger.new()
+  books.record(Sample { at: 1s, newcomers: [sightings[0]] })
+  for at in 1..sightings.size {
+    books.record(Sample { at: 1s * (at + 1), known: [sightings[at]] })
+  }
+
+  of(books.accounts())
+}
+
+fn work(entries: [Entry]) -> List<(Text, Ticks, Ticks)> {
+  entries.map(entry => (entry.stint.program, entry.stint.seen, entry.stint.estimated))
+}
+
+test "a script keeps its work and its time when it turns into another program" {
+  entries = entries_for([running("gen.sh", 1, 30), running("gen.sh", 2, 70), running("cc", 50, 70)])
+  expect work(entries) == [("gen.sh", 2, 70), ("cc", 48, 0)]
+  expect entries.map(entry => (entry.stint.from, entry.stint.until)) == [(0s, 2s), (2s, 3s)]
+  expect entries.map(entry => entry.parent) == [none, 0]
+  expect not entries.any(entry => entry.is_glimpsed)
+}
+
+test "a glimpse before an exec gets no entry, but a program that waited does" {
+  expect work(entries_for([running("make", 0), running("cc", 9)])) == [("cc", 9, 0)]
+  expect work(entries_for([running("make", 0), running("make", 0), running("cc", 9)]))
+    == [("make", 0, 0), ("cc", 9, 0)]
+}
+
+test "a process that only changes its name, or runs the same program again, has one entry" {
+  renamed = Sighting { ..running("job 1%", 9), program: "job 99%" }
+  expect work(entries_for([running("job 1%", 4), renamed])) == [("job 99%", 9, 0)]
+
+  restarted = Sighting { ..running("make", 9), arguments_at: (77, 0) }
+  expect work(entries_for([running("make", 4), restarted])) == [("make", 9, 0)]
+}
+
+test "a child is below the program that its parent was running when it started" {
+  early = Sighting { pid: 6, parent_pid: 5, program: "sed", started: 500ms }
+  late = Sighting { pid: 7, parent_pid: 5, program: "cc1", started: 1500ms }
+  var books = Ledger.new()
+  books.record(Sample { at: 1s, newcomers: [running("gen.sh", 1), early] })
+  books.record(Sample { at: 2s, known: [running("cc", 1), none], newcomers: [late] })
+
+  expect of(books.accounts()).map(entry => (entry.id, entry.stint.program, entry.parent))
+    == [(0, "gen.sh", none), (1, "cc", 0), (2, "sed", 0), (3, "cc1", 1)]
+}

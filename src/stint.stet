@@ -1,0 +1,39 @@
+// A stint is the part of a process's life that it spends running one program.
+import ./rollup { Ticks }
+
+// The work that was charged between two moments.
+pub data Burst { from: Duration, to: Duration, seen: Ticks, estimated: Ticks }
+
+pub type Stint {
+  pub program: Text = "",
+  pub command_line: Text = "",
+  pub readonly from: Duration,
+  // When it was last seen running, or first seen to have exited.
+  pub until: Duration,
+  pub readonly samples: Int = 0,
+  pub readonly seen: Ticks = 0,
+  // The work below it that nobody saw.
+  pub readonly estimated: Ticks = 0,
+  // The part of that which was probably done by known children, after their last sample.
+  pub readonly last_moments: Ticks = 0,
+  pub readonly bursts: List<Burst> = [],
+}
+  claim @last_moments <= @estimated
+  // The timeline is drawn from the bursts, which have each tick once, as seen or as estimated.
+  claim @bursts.sum(burst => burst.seen) == @seen
+  claim @bursts.sum(burst => burst.estimated) == @estimated
+
+pub fn Stint.new(from: Duration) -> Stint { Stint { from, until: from } }
+
+pub fn Stint.work(self) -> Int { @seen + @estimated }
+
+// Adds what one sample found.
+pub fn Stint.charge(edit self, burst: Burst, last_moments: Ticks) {
+  require last_moments <= burst.estimated
+
+  @samples += 1
+  @seen += burst.seen
+  @estimated += burst.estimated
+  @last_moments += last_moments
+  if burst.seen + burst.estimated > 0 { @bursts.push(burst) }
+}
