@@ -21,7 +21,7 @@ expect_exit 0 "$PROGRAM" ./workload handing_over
 expect_balanced
 expect_line err '^script spent an estimated ~'
 expect_between "the script's estimate" "$(amount 'script +[0-9]+ ' 2)" 55 120
-expect_line err '^  sleep  +·'
+expect_line err '^  sleep {40,}[^ 0-9]'  # It's below the script, and isn't drawn from the start.
 if grep '^sleep spent' err; then exit 1; fi
 
 # A compiler is seen if another thread starts it, even once the first thread has ended.
