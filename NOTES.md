@@ -1,22 +1,8 @@
 # Notes
 
 ## Open questions
-- Rule 6 doesn't hold for a build that's started with signals blocked or SIGCHLD ignored. The command
-  gets the defaults, because Stet's runtime overwrites both before main begins, and has no call that
-  says what they were. Mending it takes a change to Stet, or a second program, not in Stet, that runs
-  first. Is it worth shipping one? Meanwhile, name them inside the command, as in
-  `accountant env --block-signal=USR1 --ignore-signal=CHLD make`.
-- Nor does the command inherit ambient capabilities, which Stet clears in a child. And SIGABRT, or a
-  hard limit on processor time that the sampling uses up, kills the accountant and so the command, with
-  no report. Stet can catch neither. Do your builds meet any of these?
-- If the accountant starts with a child of its own, as after `server & exec accountant make`, orphans
-  of that child are counted as the build's, and `--orphans wait` waits for them. Nothing shows whose an
-  orphan was. Running the accountant again as its own child would keep them out, at the cost of a
-  second process that passes signals on. Is that wanted? Meanwhile, leave out the `exec`.
 - The kernel keeps no total for a parent that ignores SIGCHLD, so its brief children's work is in no
   figure, not even the usage at exit, and the report doesn't say so. Should it name such parents?
-- "The builder picks the sampling pace, the timeline's look and how to follow orphans" could mean
-  whoever writes this program or whoever runs the build. Each has a default, and an option.
 
 ## Rules that must always hold
 1. No second of work is counted twice as it rolls up through the generations, even when a child
@@ -25,11 +11,15 @@
 3. An estimate is always marked as one, and is never mixed into what was seen.
 4. The report adds up to the usage reported at exit, and any remainder is shown as unexplained.
 5. A reused process number never merges two different processes.
-6. My build runs as it would have without this program, and I get its exit code.
+6. My build runs as it would have without this program, and I get its exit code. The exceptions are
+   blocked signals, an ignored SIGCHLD and ambient capabilities, which it doesn't inherit, and
+   whatever kills the accountant.
 
 ## Other rules
+- The sampling pace, the timeline's look and how to follow orphans each have a default and an option.
 - Work is found through the accountant's descendants only. A server that was running before, such as
-  a compiler cache's, isn't counted. Nor is a child that the accountant had before the run.
+  a compiler cache's, isn't counted. Nor is a child that the accountant had before the run, but that
+  child's orphans are counted as the build's, since nothing shows whose an orphan was.
 - The kernel counts in hundredths of a second. What a child does short of a whole one is part of its
   parent's estimate, even if the child was seen.
 - An orphan stays under the parent that it was first seen with. One that was first seen as an orphan
@@ -53,13 +43,17 @@
 - A signal is passed on to the command a tenth of a second later, unless it got it too, as it does
   when it's sent to the process group. Repeats within about 0.2s may count as the same signal.
 - These aren't passed on: those that stop or continue a job, SIGCHLD, SIGPIPE, SIGXFSZ and SIGURG.
-  SIGKILL, SIGABRT and the faults, such as SIGSEGV, kill the accountant.
+- SIGKILL, SIGABRT, the faults such as SIGSEGV, and a hard limit on processor time that the sampling
+  uses up all kill the accountant. If it's killed, so is the command, and there's no report.
+- The command starts with no signal blocked and with SIGCHLD at its default, because Stet's runtime
+  overwrites both before main begins. To keep them, name them inside the command, as in
+  `accountant env --block-signal=USR1 --ignore-signal=CHLD make`. Stet also clears a child's ambient
+  capabilities.
 - To tell which went to the group, the accountant keeps an idle /bin/sh there, which isn't counted.
   If that can't tell, because it was killed or the signal was ignored at the start, SIGINT and SIGQUIT
   are taken to come from the terminal, and the rest are passed on.
 - The report follows once the command ends, and SIGINT, SIGQUIT, SIGTERM or SIGHUP ends
-  `--orphans wait`, even a SIGINT that was ignored at the start, though not a SIGHUP under nohup. If
-  the accountant itself is killed, so is the command.
+  `--orphans wait`, even a SIGINT that was ignored at the start, though not a SIGHUP under nohup.
 - If SIGPIPE or SIGXFSZ was ignored, the command is started through GNU env to keep it so. If there's
   none, or its name has a `=`, it's started through /bin/sh, which may add or drop some variables.
 - A script with no `#!` line is also started through /bin/sh. When env is used, it takes any file in
