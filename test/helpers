@@ -16,6 +16,10 @@ expect_line() {
   grep -qE -- "$2" "$1" || { echo "expected '$2' in $1, but got:"; cat "$1"; exit 1; }
 }
 
+need_perl() {
+  command -v perl > /dev/null || { echo "there's no perl" > "$SKIP_FILE"; exit 0; }
+}
+
 build_workload() {
   command -v cc > /dev/null || { echo "there's no C compiler" > "$SKIP_FILE"; exit 0; }
   cc -O1 -pthread -o workload "$(dirname "$0")/workload.c"

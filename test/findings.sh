@@ -1,0 +1,42 @@
+#!/bin/sh
+# The report names the programs that an engineer needs to hear about.
+set -eu
+. "$(dirname "$0")/helpers"
+need_perl
+
+cat > pool.pl <<'END'
+$SIG{CHLD} = 'IGNORE';
+for (1 .. 100) {
+  if (!fork) { 1 until (times)[0] + (times)[1] >= 0.01; exit 0 }
+  wait;
+}
+print "done\n";
+exit 3;
+END
+
+cat > idle.pl <<'END'
+$SIG{CHLD} = 'IGNORE';
+select(undef, undef, undef, 0.4);
+END
+
+# Spends as many seconds as it's told to on tiny helpers.
+cat > gen.pl <<'END'
+until ((times)[2] + (times)[3] >= $ARGV[0]) {
+  if (!fork) { $x++ for 1 .. 100000; exit 0 }
+  wait;
+}
+END
+
+# A program that throws its children's time away is named once, though it ran twice.
+printf '%s\n' 'perl pool.pl' 'perl pool.pl' > build.sh
+expect_exit 3 "$PROGRAM" -o report.txt sh build.sh
+printf 'done\ndone\n' | diff - out
+expect_line report.txt SIGCHLD
+echo '2:pool.pl ignores SIGCHLD, so the work of its brief children is in no figure.' > expected
+grep -n SIGCHLD report.txt | diff expected -
+
+# One that has no children isn't, and nor is one that waits for them.
+printf '%s\n' 'perl idle.pl' 'perl gen.pl 0.4' 'echo built' > build.sh
+expect_exit 0 "$PROGRAM" -o report.txt sh build.sh
+echo built | diff - out
+if grep SIGCHLD report.txt; then exit 1; fi
