@@ -180,6 +180,7 @@ pub FakeKernel is Procfs {
       parent_pid: @parent_pid(process),
       times: process.times,
       threads: process.threads,
+      ignores_sigchld: process.ignores_children,
       state: match process.phase {
         :running => :running
         :zombie => :exited

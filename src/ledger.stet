@@ -16,6 +16,8 @@ pub data Sighting {
   times: Times = Times {},
   // It has exited, and its parent has yet to wait for it.
   has_exited: Bool = false,
+  // If so, the kernel adds its children's time to no total when they exit.
+  ignores_sigchld: Bool = false,
 }
 
 // `known` has an entry for each of the ledger's open accounts, which is none if that process has

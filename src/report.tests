@@ -94,13 +94,86 @@ test "a script's runs are added up, and its glimpsed helpers are named" {
     """
 }
 
+fn ignoring(process: Sighting) -> Sighting { Sighting { ..process, ignores_sigchld: true } }
+
+fn warning(name: Str) -> Text {
+  "{name} ignores SIGCHLD, so the work of its brief children is in no figure."
+}
+
+// The lines between the first and the first blank one.
+fn below_first_line(run: Run, rows: Int = 1) -> List<Text> {
+  section(text(run, Look { grouping: :programs, rows, width: 100 }), "The command")
+}
+
+fn warnings_for(samples: [Sample]) -> List<Text> {
+  var books = Ledger.new()
+  for sample in samples { books.record(sample) }
+  below_first_line(Run { ending: :exited(0), books, command_usage: 0s })
+}
+
+test "warnings follow the missed readings, once for each program and in byte order" {
+  var books = Ledger.new(), newcomers = List<Sighting>()
+  for at, name in ["é", "b", "a!", "b", "a\n", "Z"] {
+    newcomers.push(ignoring(named(name, sighting(10 + at, 1, at))))
+    newcomers.push(ignoring(named("helper", sighting(20 + at, 10 + at, 0))))
+  }
+
+  books.record(Sample { at: 1s, newcomers })
+  lines = below_first_line(Run { ending: :exited(0), books, command_usage: 0s, trouble: "oh" })
+  expect lines[0] == "Some readings were missed: oh"
+  expect lines[1..] == ["Z", "a\u{fffd}", "a!", "b", "é"].map(name => warning(name))
+}
+
+test "a warning needs the ignoring and the child in the same sample" {
+  (pool, child) = (named("pool", sighting(5, 1, 1)), sighting(6, 5, 0))
+  expect warnings_for([
+    Sample { at: 1s, newcomers: [ignoring(pool)] },
+    Sample { at: 2s, known: [pool], newcomers: [child] },
+    Sample { at: 3s, known: [ignoring(pool), none] },
+  ]) == []
+
+  expect warnings_for([
+    Sample { at: 1s, newcomers: [pool, child] },
+    Sample { at: 2s, known: [ignoring(pool), child] },
+    Sample { at: 3s, known: [pool, none] },
+  ]) == [warning("pool")]
+}
+
+test "a warning has the name that the work is listed under, after an exec or a new name" {
+  (pool, child) = (ignoring(named("pool", sighting(5, 1, 1))), sighting(6, 5, 0))
+  first = Sample { at: 1s, newcomers: [pool, child] }
+  renamed = named("next", pool)
+  replaced = Sighting { ..renamed, arguments_at: (7, 0) }
+
+  expect warnings_for([first, Sample { at: 2s, known: [renamed, none] }]) == [warning("next")]
+  expect warnings_for([first, Sample { at: 2s, known: [replaced, none] }]) == [warning("pool")]
+  expect warnings_for([first, Sample { at: 2s, known: [replaced, child] }])
+    == [warning("next"), warning("pool")]
+}
+
+test "the child of a process that reuses a number isn't taken for the last holder's" {
+  expect warnings_for([
+    Sample { at: 1s, newcomers: [ignoring(named("idle", sighting(5, 1, 0)))] },
+    Sample { at: 2s, known: [none], newcomers: [sighting(5, 1, 0), sighting(6, 5, 0)] },
+  ]) == []
+}
+
 // From here on, whole reports are read back as a person would read them, for generated builds.
 
 // The larger amounts take the figures past a minute, and past the width of their columns.
 type Scale = ticks | minutes | days
 type Name = make | cc | sed | script
-data Change { has_gone: Bool = false, own: u8 = 0, children: u8 = 0, becomes: Name? = none }
-data Birth { name: Name, parent: u8, own: u8, children: u8 }
+
+data Change {
+  has_gone: Bool = false,
+  own: u8 = 0,
+  children: u8 = 0,
+  becomes: Name? = none,
+  adopted_by: u8? = none,
+  ignores_sigchld: Bool = false,
+}
+
+data Birth { name: Name, parent: u8, own: u8, children: u8, ignores_sigchld: Bool }
 data Round { changes: List<Change>, births: List<Birth> } where births.size <= 6
 
 data Build { rounds: List<Round>, scale: Scale, command_micros: u32, orphan_micros: u32 }
@@ -135,7 +208,8 @@ fn run_of(build: Build) -> (Run, Map<Text, Growth>) {
         children: last.times.children + unit * change.children,
       }
 
-      var now = Sighting { ..last, times }
+      var now = Sighting { ..last, times, ignores_sigchld: change.ignores_sigchld }
+      if change.adopted_by is some(elder) { now.parent_pid = 1 + elder % (now.pid - 1) }
       if change.becomes is some(name) {
         now = Sighting { ..now, program: name.name, arguments_at: (u64(at), 0) }
       }
@@ -149,7 +223,8 @@ fn run_of(build: Build) -> (Run, Map<Text, Growth>) {
     for birth in round.births {
       parent_pid = 1 + birth.parent % pids
       pids += 1
-      process = sighting(pids, parent_pid, unit * birth.own, unit * birth.children)
+      var process = sighting(pids, parent_pid, unit * birth.own, unit * birth.children)
+      process.ignores_sigchld = birth.ignores_sigchld
       sample.newcomers.push(named(birth.name.name, process))
       show(edit shown, birth.name.name, unit * birth.own, unit * birth.children)
     }
@@ -277,4 +352,40 @@ test "the sum adds up as it's printed, to the usage at exit" (build: Build) {
       expect share.starts_with("~") == (at == 1 and amounts[1] > 0)
     }
   }
+}
+
+test "just the programs that a sample found ignoring SIGCHLD with a child are named" (
+  build: Build,
+  rows: Rows,
+) {
+  run = run_of(build).0
+  accounts = run.books.accounts()
+  var names = Set<Text>()
+  for count in 1..=build.rounds.size {
+    present = run_of(Build { ..build, rounds: build.rounds[..count] }).0.books.open
+    for parent in present.filter(account => account.latest.ignores_sigchld) {
+      if present.any(child => child.latest.parent_pid == parent.latest.pid) {
+        // That sample's work went to the stint that it had then, which may since have a new name.
+        ended = accounts[parent.id]
+        names.add((ended.earlier + [ended.current])[parent.earlier.size].program)
+      }
+    }
+  }
+
+  expect below_first_line(run, rows) == names.keys().sorted().map(name => warning(name))
+}
+
+test "ignoring SIGCHLD changes nothing in the report but the warnings" (
+  build: Build,
+  grouping: tracks.Grouping,
+  rows: Rows,
+) {
+  rounds = build.rounds.map(round => Round {
+    changes: round.changes.map(change => Change { ..change, ignores_sigchld: false }),
+    births: round.births.map(birth => Birth { ..birth, ignores_sigchld: false }),
+  })
+
+  look = Look { grouping, rows, width: 100 }
+  expect text(run_of(build).0, look).lines().filter(line => not line.contains("SIGCHLD"))
+    == text(run_of(Build { ..build, rounds }).0, look).lines()
 }

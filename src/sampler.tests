@@ -1,5 +1,7 @@
 import ./fake_kernel { FakeKernel, Habits, Truth, accountant_pid }
 import ./ledger { Account, Ledger }
+import ./report
+import ./runner { Run }
 
 fn real_process(account: Account) -> Size {
   Size(account.latest.program.to_int() else panic("the fake names a process after its position"))
@@ -114,4 +116,32 @@ test "nothing is counted twice when parents discard time and reads fail" (
 ) {
   var kernel = FakeKernel.new(seed, habits)
   _ = follow_build(edit kernel)
+}
+
+// The processes that the report says throw their children's time away.
+fn warned_of(books: Ledger) -> List<Int> {
+  run = Run { ending: :exited(0), books, command_usage: 0s }
+  lines = report.text(run, report.Look { grouping: :programs, rows: 1, width: 100 }).lines()
+  lines.filter_map(line => if line.contains("SIGCHLD") { line.cut(' ').0.to_int() } else { none })
+}
+
+test "a parent that discards time is named once it holds still, and nobody else is" (seed: u32) {
+  var kernel = FakeKernel.new(seed, Habits { adopts_orphans: true, ignores_children: true })
+  with Procfs = edit kernel {
+    var sampler = Sampler.new(accountant_pid, []), books = Ledger.new()
+    for round in 0..4 {
+      Procfs.run_for(30)
+      if round == 3 { Procfs.pause() }
+      books.record(sampler.sample() else panic("no read fails"))
+    }
+
+    (truth, named) = (Procfs.truth(), warned_of(books))
+    for child in truth.filter(process => process.is_present() and not process.is_stranger) {
+      if child.parent is some(at) { expect named.has(at) == truth[at].ignores_children }
+    }
+
+    for at in named {
+      expect truth[at].ignores_children and truth.any(child => child.started_by == at)
+    }
+  }
 }

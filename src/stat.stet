@@ -13,6 +13,7 @@ pub data Stat {
   group: Int = 0,
   times: Times = Times {},
   threads: Int = 1,
+  ignores_sigchld: Bool = false,
   // When it started, counted from the machine's boot.
   started: Ticks = 0,
   // Where its arguments are in its memory, which changes when it runs another program.

@@ -47,3 +47,17 @@ test "a line is read whatever its ids are" (parent: i32, group: i32, session: i3
   expect parse(line("a").replace("2303 2400 1520 0 -1", ids))
     == parse(line("a")).map(plain => Stat { ..plain, parent_pid: parent, group })
 }
+
+// SIGCHLD is signal 17, and the lowest bit of a mask is for signal 1.
+test "SIGCHLD is ignored just when its bit is set in the mask of ignored signals" (
+  pending: u32,
+  blocked: u32,
+  others: u32,
+  caught: u32,
+  ignores_sigchld: Bool,
+) {
+  ignored = (others & 0xfffe_ffff) | (if ignores_sigchld { 0x1_0000 } else { 0 })
+  masks = "125616 0 0 {pending} {blocked} {ignored} {caught}"
+  expect parse(line("a").replace("125616 0 0 0 0 0 0", masks))
+    == parse(line("a")).map(plain => Stat { ..plain, ignores_sigchld })
+}

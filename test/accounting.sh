@@ -43,6 +43,7 @@ expect_balanced
 expect_exit 0 "$PROGRAM" ./workload discarding
 expect_balanced
 expect_between 'the discarded time' "$(amount 'Less never waited for')" -55 -48
+expect_line err '^workload ignores SIGCHLD'
 
 expect_exit 0 "$PROGRAM" ./workload adopting
 expect_balanced
