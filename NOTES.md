@@ -1,8 +1,7 @@
 # Notes
 
 ## Open questions
-- The kernel keeps no total for a parent that ignores SIGCHLD, so its brief children's work is in no
-  figure, not even the usage at exit, and the report doesn't say so. Should it name such parents?
+None.
 
 ## Rules that must always hold
 1. No second of work is counted twice as it rolls up through the generations, even when a child
@@ -14,6 +13,8 @@
 6. My build runs as it would have without this program, and I get its exit code. The exceptions are
    blocked signals, an ignored SIGCHLD and ambient capabilities, which it doesn't inherit, and
    whatever kills the accountant.
+7. When a sample shows a parent throwing its children's time away, the report names it.
+8. That warning never changes a figure, and the sum still adds up to the usage at exit.
 
 ## Other rules
 - The sampling pace, the timeline's look and how to follow orphans each have a default and an option.
@@ -27,6 +28,10 @@
 - Seen time that reaches no ancestor's total, as when a parent ignores SIGCHLD, is shown as "never
   waited for". If an ancestor's total grows in the same interval, the time is taken to be in there.
   So an estimate may be too low, rather than count it twice.
+- A warning about SIGCHLD needs the ignoring and a child in the same sample, and an adopted orphan is
+  a child. It has the name that the process's work at that sample is listed under. The warnings come
+  directly below the first line and any missed readings, one for each program, in byte order of name,
+  whatever `--rows` says.
 - Work is listed under the program that the process was running at the sample that found it, and a
   script under its own name. So after an exec, up to one interval's work goes to the new program, and
   the process is counted under both. One that only changes its name is listed under the last.

@@ -27,6 +27,17 @@ pub data Sighting {
 // that have gone has to be in their ancestors' already. The sampler sees to that.
 pub data Sample { at: Duration, known: List<Sighting?> = [], newcomers: List<Sighting> = [] }
 
+// The numbers of the processes that it found a child of.
+fn Sample.parents(self) -> Set<Int> {
+  var pids = Set<Int>()
+  for known in @known {
+    if known is some(sighting) { pids.add(sighting.parent_pid) }
+  }
+
+  for sighting in @newcomers { pids.add(sighting.parent_pid) }
+  pids
+}
+
 pub type Account {
   // Accounts are numbered from 0, in the order that their processes were first seen.
   pub readonly id: Size,
@@ -123,6 +134,7 @@ pub fn Ledger.record(edit self, sample: Sample) {
   proof rollup.balances(steps, shares)
   proof no_story_has_less_work(@open, sample.known, steps, shares)
   allowances = last_moment_allowances(@open, steps)
+  parents = sample.parents()
 
   spec before = @open
   spec closed_before = @closed
@@ -153,7 +165,8 @@ pub fn Ledger.record(edit self, sample: Sample) {
     share = shares[at]
     if sample.known[at] is some(sighting) and steps[at].after is some(times) {
       estimate = Estimate { all: share.unseen, last_moments: min(share.unseen, allowances[at]) }
-      @open.push(account.charged(Sighting { ..sighting, times }, estimate, @sampled_at, sample.at))
+      reading = Sighting { ..sighting, times }
+      @open.push(account.charged(reading, parents, estimate, @sampled_at, sample.at))
       if share.parent is none { @discarded += share.passed_up }
     } else {
       @closed.push(account)
@@ -162,7 +175,7 @@ pub fn Ledger.record(edit self, sample: Sample) {
   }
 
   prove @all_work() == (old self).all_work() + rollup.new_work(shares)
-  @admit(sample.newcomers, sample.at)
+  @admit(sample.newcomers, parents, sample.at)
   prove @all_work() - (old self).all_work()
     == rollup.new_work(shares) + newcomers_work(sample.newcomers)
   @sampled_at = sample.at
@@ -171,7 +184,7 @@ pub fn Ledger.record(edit self, sample: Sample) {
 
 // Opens an account for each new process. No child of one has been seen yet, so all of its total for
 // its children is unseen work.
-fn Ledger.admit(edit self, newcomers: [Sighting], now: Duration) {
+fn Ledger.admit(edit self, newcomers: [Sighting], parents: Set<Int>, now: Duration) {
   claim identical(self, Ledger { ..old self, open: @open })
   claim @open.size == old @open.size + newcomers.size
     and identical(@open[..old @open.size], old @open)
@@ -196,7 +209,7 @@ fn Ledger.admit(edit self, newcomers: [Sighting], now: Duration) {
     }
 
     estimate = Estimate { all: sighting.times.children, last_moments: 0 }
-    @open.push(account.charged(sighting, estimate, sighting.started, now))
+    @open.push(account.charged(sighting, parents, estimate, sighting.started, now))
     ids[sighting.pid] = id
   }
 }
@@ -263,6 +276,7 @@ data Estimate { all: Ticks, last_moments: Ticks } where last_moments <= all
 fn Account.charged(
   take self,
   sighting: Sighting,
+  parents: Set<Int>,
   estimate: Estimate,
   from: Duration,
   to: Duration,
@@ -279,6 +293,7 @@ fn Account.charged(
   current.program = sighting.program
   current.command_line = sighting.command_line
   if not @latest.has_exited { current.until = to }
+  if sighting.ignores_sigchld and parents.has(sighting.pid) { current.discards_child_time = true }
 
   Account {
     id: @id,

@@ -11,6 +11,8 @@ pub data Program {
   // The programs that its children ran, and how many of each were seen in just one sample. The
   // unseen ones were probably like them.
   glimpsed: Map<Text, Int> = Map(),
+  // Some of its processes had children whose time the kernel kept no total of.
+  discards_child_time: Bool = false,
 }
 
 pub fn Program.work(self) -> Int { @seen + @brief_children + @last_moments }
@@ -36,6 +38,7 @@ pub fn of(entries: [Entry]) -> List<Program> {
     program.seen += stint.seen
     program.brief_children += stint.estimated - stint.last_moments
     program.last_moments += stint.last_moments
+    if stint.discards_child_time { program.discards_child_time = true }
 
     if entry.is_glimpsed and entry.parent is some(id) {
       parent = entries[id].stint.program

@@ -22,7 +22,7 @@ pub fn text(run: Run, look: Look) -> Text {
   }
 
   sections = [
-    heading(run),
+    heading(run) + warnings(busiest),
     timeline.draw(entries, rows, run.books.sampled_at, look.width),
     command_lines(rows),
     by_program(busiest, look.rows),
@@ -45,6 +45,18 @@ fn heading(run: Run) -> Text {
   var lines = "The command {ending}. In {time(books.sampled_at)}, {samples} saw {processes}, "
   lines.add("at a cost of {time(run.own_usage)}.\n")
   if run.trouble is some(why) { lines.add("Some readings were missed: {why}\n") }
+  lines
+}
+
+// Nothing shows how much work is missing, so these give no amount.
+fn warnings(busiest: [Program]) -> Text {
+  names = busiest.filter(program => program.discards_child_time).map(program => program.name)
+  var lines = ""
+  for name in names.sorted() {
+    lines.add(printf.replace_control_chars(name))
+    lines.add(" ignores SIGCHLD, so the work of its brief children is in no figure.\n")
+  }
+
   lines
 }
 

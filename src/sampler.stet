@@ -181,5 +181,6 @@ fn Watched.sighting(self, began: Duration) -> Sighting {
     started: max(tick * @stat.started - began, 0s),
     times: @stat.times,
     has_exited: @stat.state is :exited,
+    ignores_sigchld: @stat.ignores_sigchld,
   }
 }

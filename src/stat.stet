@@ -1,4 +1,5 @@
 // Reads the line in /proc/PID/stat, which proc_pid_stat(5) describes.
+import unix { SignalKind }
 import ./rollup { Ticks, Times }
 
 pub type State =
@@ -38,6 +39,7 @@ pub fn parse(line: [u8]) -> Stat? {
     group: try id(fields, 5),
     times: Times { own: try pair_total(fields, 14), children: try pair_total(fields, 16) },
     threads,
+    ignores_sigchld: has_signal(try number(fields, 33), :chld),
     started: try count(fields, 22),
     arguments_at: (try number(fields, 48), try number(fields, 49)),
   }
@@ -51,6 +53,8 @@ fn state_of(letter: [u8], threads: Int) -> State {
   // A process also shows as a zombie when only its first thread has ended.
   if letter == "Z" and threads == 1 { :exited } else { :running }
 }
+
+fn has_signal(mask: u64, kind: SignalKind) -> Bool { (mask >> (kind.number - 1)) & 1 == 1 }
 
 fn number(fields: [[u8]], field: Int) -> u64? { (try fields.get(field - state_field)).to_u64() }
 

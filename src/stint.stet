@@ -17,6 +17,8 @@ pub type Stint {
   // The part of that which was probably done by known children, after their last sample.
   pub readonly last_moments: Ticks = 0,
   pub readonly bursts: List<Burst> = [],
+  // A sample found it ignoring SIGCHLD while it had a child.
+  pub discards_child_time: Bool = false,
 }
   claim @last_moments <= @estimated
   // The timeline is drawn from the bursts, which have each tick once, as seen or as estimated.
