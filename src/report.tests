@@ -94,6 +94,32 @@ test "a script's runs are added up, and its glimpsed helpers are named" {
     """
 }
 
+// Each is a program, its own time and its brief children's.
+fn called_out(processes: [(Text, Ticks, Ticks)]) -> List<Text> {
+  var books = Ledger.new(), newcomers = List<Sighting>()
+  for at, (name, own, children) in processes {
+    newcomers.push(named(name, sighting(10 + at, 1, own, children)))
+  }
+
+  books.record(Sample { at: 1s, newcomers })
+  findings_in(Run { ending: :exited(0), books, command_usage: 0s }, rows: 1)
+}
+
+// The programs that are said to have spent time on brief children.
+fn findings_in(run: Run, rows: Int) -> List<Text> {
+  lines = text(run, Look { grouping: :programs, rows, width: 100 }).lines()
+  lines.filter(line => line.contains(" spent ")).map(line => "{line.cut(' ').0}")
+}
+
+test "a script is called out beside a busier compiler, from 5% of the work and from 0.1s" {
+  expect called_out([("cc", 200, 0), ("gen", 0, 30)]) == ["gen"]
+  expect called_out([("cc", 950, 0), ("gen", 0, 50)]) == ["gen"]
+  expect called_out([("cc", 951, 0), ("gen", 0, 50)]) == []
+  expect called_out([("cc", 20, 0), ("gen", 0, 10)]) == ["gen"]
+  expect called_out([("cc", 20, 0), ("gen", 0, 9)]) == []
+  expect called_out([("cc", 500, 40), ("gen", 0, 30), ("gen", 0, 30)]) == ["gen", "cc"]
+}
+
 fn ignoring(process: Sighting) -> Sighting { Sighting { ..process, ignores_sigchld: true } }
 
 fn warning(name: Str) -> Text {
@@ -327,6 +353,21 @@ test "each program's seen work is its own, and whatever has an estimate in it is
       if word.bytes.any(byte => byte.is_digit()) { expect word.starts_with("~") }
     }
   }
+}
+
+test "just the programs whose brief children did 5% of the work and 0.1s are called out" (
+  build: Build,
+  rows: Rows,
+) {
+  (run, shown) = run_of(build)
+  work = seen_in(shown) + estimated_in(run)
+  full_report = text(run, Look { grouping: :programs, rows: Name.all.size, width: 100 })
+  owed = section(full_report, "BY PROGRAM").map(line => cells(line)).filter(row => {
+    brief = figure(row[3]).hundredths
+    brief * 100 >= work * 5 and brief >= 10
+  })
+
+  expect findings_in(run, rows).sorted() == owed.map(row => row[0]).sorted()
 }
 
 test "the sum adds up as it's printed, to the usage at exit" (build: Build) {

@@ -27,6 +27,11 @@ until ((times)[2] + (times)[3] >= $ARGV[0]) {
 }
 END
 
+# Works for as many seconds as it's told to.
+cat > cc.pl <<'END'
+1 until (times)[0] + (times)[1] >= $ARGV[0];
+END
+
 # A program that throws its children's time away is named once, though it ran twice.
 printf '%s\n' 'perl pool.pl' 'perl pool.pl' > build.sh
 expect_exit 3 "$PROGRAM" -o report.txt sh build.sh
@@ -40,3 +45,9 @@ printf '%s\n' 'perl idle.pl' 'perl gen.pl 0.4' 'echo built' > build.sh
 expect_exit 0 "$PROGRAM" -o report.txt sh build.sh
 echo built | diff - out
 if grep SIGCHLD report.txt; then exit 1; fi
+
+# A script's tiny helpers are called out, though a compiler did far more.
+printf '%s\n' 'perl gen.pl 0.3' 'perl cc.pl 2' 'echo built' > build.sh
+expect_exit 0 "$PROGRAM" sh build.sh
+echo built | diff - out
+expect_line err '^gen\.pl spent an estimated ~'
