@@ -40,6 +40,8 @@ None.
 - On the timeline, a process joins the row of an ancestor that runs the same program, and a program
   that it turns into is drawn below the one before. An estimate is drawn when the parent's total grew,
   which is when its children were waited for.
+- The timeline keeps the rows with the most work, seen and estimated together. A program's row counts
+  the work of the rows below it too.
 - The usage at exit is rounded down to a hundredth of a second, and the orphans' part of it is what's
   left after the command's, so that the printed rows add up.
 - A program is called out if its brief children did at least 5% of all the work, and at least 0.1s.

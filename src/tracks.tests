@@ -1,15 +1,20 @@
 import ./ledger { Ledger, Sample, Sighting }
 import ./rollup { Ticks, Times }
 
-// Each process is its program, its parent's number and its time. They're numbered from 10.
-fn entries_of(processes: [(Text, Int, Ticks)]) -> List<Entry> {
+// Each process is its program, its parent's number and its times. They're numbered from 10.
+fn entries_with(processes: [(Text, Int, Times)]) -> List<Entry> {
   var books = Ledger.new(), newcomers = List<Sighting>()
-  for at, (program, parent_pid, own) in processes {
-    newcomers.push(Sighting { pid: 10 + at, parent_pid, program, times: Times { own } })
+  for at, (program, parent_pid, times) in processes {
+    newcomers.push(Sighting { pid: 10 + at, parent_pid, program, times })
   }
 
   books.record(Sample { at: 1s, newcomers })
   roster.of(books.accounts())
+}
+
+// The same, where all of the work was seen.
+fn entries_of(processes: [(Text, Int, Ticks)]) -> List<Entry> {
+  entries_with(processes.map(((program, parent_pid, own)) => (program, parent_pid, Times { own })))
 }
 
 fn build() -> List<Entry> {
@@ -41,4 +46,52 @@ test "every process is on exactly one track" (processes: List<(u8, u8, u8)>, row
   for tracks in [by_program(entries, rows % 8), by_process(entries, rows % 8)] {
     expect tracks.flat_map(track => copy track.members).sorted() == entries.map(entry => entry.id)
   }
+}
+
+test "a script with tiny helpers keeps its row beside a compiler that was seen doing more" {
+  entries = entries_with([
+    ("build.sh", 1, Times {}),
+    ("cc.pl", 10, Times { own: 60 }),
+    ("gen.pl", 10, Times { own: 20, children: 50 }),
+  ])
+
+  expect labels(by_process(entries, 1)) == ["12 gen.pl", "(2 others)"]
+  expect labels(by_program(entries, 2)) == ["build.sh", "  gen.pl", "(1 other)"]
+}
+
+// The work on each of a full timeline's rows, with that of the rows that are indented below it.
+fn work_under(all: [Track], entries: [Entry]) -> List<Int> {
+  indents = all.map(track => track.label.size - track.label.trim_start().size)
+  List.filled_by(all.size, at => {
+    var end = at + 1
+    while end < all.size and indents[end] > indents[at] { end += 1 }
+    ids = all[at..end].flat_map(track => copy track.members)
+    ids.sum(id => entries[id].stint.seen + entries[id].stint.estimated)
+  })
+}
+
+fn expect_busiest(few: [Track], all: [Track], rows: Int, entries: [Entry]) {
+  work = work_under(all, entries)
+  var kept = List<Int>()
+  for at, track in all {
+    if few.has(track) { kept.push(work[at]) }
+  }
+
+  expect kept.sorted() == work.sorted().last_items(rows)
+}
+
+data Started { name: u8, parent: u8, own: u8, children: u8 }
+type Rows = Int where 1 <= it <= 6
+
+test "the rows that are kept have the most work, seen and estimated together" (
+  processes: List<Started>,
+  rows: Rows,
+) {
+  entries = entries_with(processes.map(process => {
+    times = Times { own: process.own, children: process.children }
+    ("{process.name % 4}", 9 + Int(process.parent % 8), times)
+  }))
+
+  expect_busiest(by_process(entries, rows), by_process(entries, entries.size), rows, entries)
+  expect_busiest(by_program(entries, rows), by_program(entries, entries.size), rows, entries)
 }

@@ -51,3 +51,13 @@ printf '%s\n' 'perl gen.pl 0.3' 'perl cc.pl 2' 'echo built' > build.sh
 expect_exit 0 "$PROGRAM" sh build.sh
 echo built | diff - out
 expect_line err '^gen\.pl spent an estimated ~'
+
+# The timeline keeps a script whose work is nearly all estimated, and not a compiler that did less.
+printf '%s\n' 'perl cc.pl 0.6' 'perl gen.pl 1.2 all-tables' 'echo built' > build.sh
+expect_exit 0 "$PROGRAM" --timeline processes --rows 1 sh build.sh
+echo built | diff - out
+expect_line err '^[0-9]+ gen\.pl +perl gen\.pl 1\.2 all-tables$'
+
+expect_exit 0 "$PROGRAM" --rows 2 sh build.sh
+awk '/^TIMELINE/, /^\([0-9]+ other/' err | grep -oE '^ *[a-z]+\.[a-z]+' > rows
+printf 'build.sh\n  gen.pl\n' | diff - rows
