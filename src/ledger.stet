@@ -57,6 +57,8 @@ pub type Account {
   // Its stints have each tick once, as seen or as estimated.
   claim @earlier.sum(stint => stint.seen) + @current.seen == @latest.times.own
   claim @earlier.sum(stint => stint.estimated) + @current.estimated == @estimated
+  // Its stint has the name and the command line of one sighting, the latest.
+  claim @current.program == @latest.program and @current.command_line == @latest.command_line
 
 pub fn Account.seen(self) -> Ticks { @latest.times.own }
 

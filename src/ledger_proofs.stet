@@ -55,6 +55,8 @@ spec fn follows(now: Account, before: Account, sighting: Sighting) -> Bool {
     and now.parent == before.parent
     and now.latest.pid == sighting.pid
     and now.latest.parent_pid == sighting.parent_pid
+    and now.latest.program == sighting.program
+    and now.latest.command_line == sighting.command_line
     and now.latest.times.own == max(before.latest.times.own, sighting.times.own)
     and now.latest.times.children == max(before.latest.times.children, sighting.times.children)
     and 0

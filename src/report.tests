@@ -238,6 +238,7 @@ fn run_of(build: Build) -> (Run, Map<Text, Growth>) {
       if change.adopted_by is some(elder) { now.parent_pid = 1 + elder % (now.pid - 1) }
       if change.becomes is some(name) {
         now = Sighting { ..now, program: name.name, arguments_at: (u64(at), 0) }
+        now.command_line = "{name.name} {now.pid}.c"
       }
 
       sample.known.push(if change.has_gone { none } else { now })
@@ -250,6 +251,7 @@ fn run_of(build: Build) -> (Run, Map<Text, Growth>) {
       parent_pid = 1 + birth.parent % pids
       pids += 1
       var process = sighting(pids, parent_pid, unit * birth.own, unit * birth.children)
+      process.command_line = "{birth.name.name} {pids}.c"
       process.ignores_sigchld = birth.ignores_sigchld
       sample.newcomers.push(named(birth.name.name, process))
       show(edit shown, birth.name.name, unit * birth.own, unit * birth.children)
@@ -322,6 +324,19 @@ test "the timeline has all the work, with estimates marked and on rows of their 
   }
 
   expect (seen, estimated) == (seen_in(shown), estimated_in(run))
+}
+
+test "each process is listed with the command line of the program that its row names" (
+  build: Build,
+  rows: Rows,
+) {
+  run = run_of(build).0
+  lines = section(text(run, Look { grouping: :processes, rows, width: 100 }), "COMMAND LINES")
+  expect lines.size == min(rows, roster.of(run.books.accounts()).size)
+  for line in lines {
+    [pid, name, command, operand] = line.words().list() else panic("a line has four words")
+    expect command == name and operand == "{pid}.c"
+  }
 }
 
 test "each program's seen work is its own, and whatever has an estimate in it is marked" (

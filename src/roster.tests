@@ -7,6 +7,7 @@ fn running(program: Str, own: Ticks, children: Ticks = 0) -> Sighting {
     pid: 5,
     parent_pid: 1,
     program,
+    command_line: "{program} a.c",
     arguments_at: (u64(program.size), 0),
     times: Times { own, children },
   }
@@ -39,6 +40,11 @@ test "a glimpse before an exec gets no entry, but a program that waited does" {
   expect work(entries_for([running("make", 0), running("cc", 9)])) == [("cc", 9, 0)]
   expect work(entries_for([running("make", 0), running("make", 0), running("cc", 9)]))
     == [("make", 0, 0), ("cc", 9, 0)]
+}
+
+test "a compiler that's glimpsed before its exec has its own command line, and so has a script" {
+  entries = entries_for([running("make", 0), running("gen.sh", 4), running("cc", 9)])
+  expect entries.map(entry => entry.stint.command_line) == ["gen.sh a.c", "cc a.c"]
 }
 
 test "a process that only changes its name, or runs the same program again, has one entry" {

@@ -61,3 +61,9 @@ expect_line err '^[0-9]+ gen\.pl +perl gen\.pl 1\.2 all-tables$'
 expect_exit 0 "$PROGRAM" --rows 2 sh build.sh
 awk '/^TIMELINE/, /^\([0-9]+ other/' err | grep -oE '^ *[a-z]+\.[a-z]+' > rows
 printf 'build.sh\n  gen.pl\n' | diff - rows
+
+# A compiler that's glimpsed before its exec is listed with its own command line.
+printf '%s\n' 'sleep 0.2' 'exec perl cc.pl 1.2 parser.c' > wrap.sh
+expect_exit 0 "$PROGRAM" --every 500ms --timeline processes sh wrap.sh
+[ ! -s out ]
+expect_line err '^[0-9]+ cc\.pl +perl cc\.pl 1\.2 parser\.c$'
