@@ -145,3 +145,14 @@ test "a parent that discards time is named once it holds still, and nobody else 
     }
   }
 }
+
+test "a process that turns into another program while it's read isn't given half of each" {
+  var kernel = FakeKernel.new(0, Habits {})
+  with Procfs = edit kernel {
+    Procfs.pause()
+    Procfs.stat.answer_next(Stat { name: "make", parent_pid: accountant_pid })
+    var sampler = Sampler.new(accountant_pid, [])
+    sample = sampler.sample() else panic("no read fails")
+    expect sample.newcomers.map(process => (process.program, process.command_line)) == [("0", "0")]
+  }
+}
