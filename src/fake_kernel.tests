@@ -1,5 +1,5 @@
-// A kernel whose processes start, work and exit at random between any two of the sampler's reads.
-// It reuses process numbers at once, and remembers what really happened.
+// A kernel whose processes start, exec, work and exit at random between any two of the sampler's
+// reads. It reuses process numbers at once, and remembers what really happened.
 import random
 import ./procfs { Procfs, Unreadable }
 import ./rollup { Times }
@@ -22,6 +22,7 @@ pub data Truth {
   adopts_orphans: Bool = false,
   ignores_children: Bool = false,
   threads: Int = 1,
+  execs: u32 = 0,
   // It's on the list of one of its parent's other threads, and not on the first thread's.
   is_from_thread: Bool = false,
 }
@@ -37,7 +38,7 @@ pub data Habits {
 pub shared type FakeKernel {
   rng: random.Rng,
   habits: Habits,
-  // Each process is named after its position here. The first is the command.
+  // The first is the command.
   processes: List<Truth> = [
     Truth { pid: 2, parent: none },
     Truth { pid: 3, parent: none, is_stranger: true },
@@ -85,6 +86,7 @@ fn FakeKernel.advance(edit self, at: Size) {
     :running => match @rng.below(8) {
       0 | 1 => if @processes.count(other => other.phase is not :gone) < 12 { @fork(at) }
       2 | 3 => if at > 1 { @exit(at) }
+      4 => @processes[at].execs += 1
       else => @processes[at].times.own += 1 + @rng.below(9)
     }
     :zombie => if process.parent is not none { @processes[at].phase = :claimed }
@@ -151,6 +153,13 @@ fn FakeKernel.holder(self, pid: Int) -> Size? {
   @processes.find_where(process => process.pid == pid and process.phase is not :gone)
 }
 
+// A process is named after its position, and how many times it has run another program.
+pub fn FakeKernel.name_of(self, at: Size) -> Text { "{at}.{@processes[at].execs}" }
+
+pub fn position_of(name: Str) -> Size {
+  Size(name.cut('.').0.to_int() else panic("the name is one of the fake's"))
+}
+
 fn FakeKernel.parent_pid(self, process: Truth) -> Int {
   if process.parent is some(parent) { return @processes[parent].pid }
   if process.is_stranger { stranger_pid } else { accountant_pid }
@@ -176,7 +185,8 @@ pub FakeKernel is Procfs {
     at = @watched.get(pid) else panic("it isn't being watched")
     process = @processes[at]
     Stat {
-      name: "{at}",
+      name: @name_of(at),
+      arguments_at: (u64(process.execs), 0),
       parent_pid: @parent_pid(process),
       times: process.times,
       threads: process.threads,
@@ -203,7 +213,7 @@ pub FakeKernel is Procfs {
   fn arguments(edit self, pid: Int) -> List<Text> fails Unreadable {
     @begin_read()
     at = @holder(pid) else return []
-    ["{at}"]
+    [@name_of(at)]
   }
 
   fn since_boot(self) -> Duration { 0s }

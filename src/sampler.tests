@@ -1,11 +1,9 @@
-import ./fake_kernel { FakeKernel, Habits, Truth, accountant_pid }
+import ./fake_kernel { FakeKernel, Habits, Truth, accountant_pid, position_of }
 import ./ledger { Account, Ledger }
 import ./report
 import ./runner { Run }
 
-fn real_process(account: Account) -> Size {
-  Size(account.latest.program.to_int() else panic("the fake names a process after its position"))
-}
+fn real_process(account: Account) -> Size { position_of(account.latest.program) }
 
 fn charged_to(account: Account) -> Int { account.seen() + account.estimated }
 
@@ -21,7 +19,8 @@ fn expect_honest(books: Ledger, truth: [Truth]) {
     expect not process.is_stranger
     expect account.latest.command_line.is_empty()
       or account.latest.command_line == account.latest.program
-    expect account.current.bursts.sum(burst => burst.seen) <= process.times.own
+    bursts = (account.earlier + [account.current]).flat_map(stint => copy stint.bursts)
+    expect bursts.sum(burst => burst.seen) <= process.times.own
     expect account.estimated <= process.times.children
   }
 }
@@ -37,7 +36,7 @@ fn follow_build(edit kernel: FakeKernel) -> Ledger {
       earlier = books.open.map(account => real_process(account))
       sample = sampler.sample() else continue
       for at, sighting in sample.known {
-        if sighting is some(same) { expect same.program == "{earlier[at]}" }
+        if sighting is some(same) { expect position_of(same.program) == earlier[at] }
       }
 
       books.record(sample)
@@ -107,6 +106,10 @@ test "every process that holds still is found, whichever thread started it" (see
     present = Procfs.truth().filter(process => process.is_present() and not process.is_stranger)
     expect books.open.map(account => account.latest.pid).sorted()
       == present.map(process => process.pid).sorted()
+    for account in books.open.filter(each => not each.latest.has_exited) {
+      name = Procfs.name_of(real_process(account))
+      expect account.latest.program == name and account.latest.command_line == name
+    }
   }
 }
 
@@ -119,10 +122,10 @@ test "nothing is counted twice when parents discard time and reads fail" (
 }
 
 // The processes that the report says throw their children's time away.
-fn warned_of(books: Ledger) -> List<Int> {
+fn warned_of(books: Ledger) -> List<Size> {
   run = Run { ending: :exited(0), books, command_usage: 0s }
   lines = report.text(run, report.Look { grouping: :programs, rows: 1, width: 100 }).lines()
-  lines.filter_map(line => if line.contains("SIGCHLD") { line.cut(' ').0.to_int() } else { none })
+  lines.filter(line => line.contains("SIGCHLD")).map(line => position_of(line))
 }
 
 test "a parent that discards time is named once it holds still, and nobody else is" (seed: u32) {
@@ -153,6 +156,7 @@ test "a process that turns into another program while it's read isn't given half
     Procfs.stat.answer_next(Stat { name: "make", parent_pid: accountant_pid })
     var sampler = Sampler.new(accountant_pid, [])
     sample = sampler.sample() else panic("no read fails")
-    expect sample.newcomers.map(process => (process.program, process.command_line)) == [("0", "0")]
+    expect sample.newcomers.map(process => (process.program, process.command_line))
+      == [("0.0", "0.0")]
   }
 }
