@@ -36,6 +36,7 @@ None.
   script under its own name. So after an exec, up to one interval's work goes to the new program, and
   the process is counted under both. One that only changes its name is listed under the last.
 - A process is listed with the command line of the program that its row names, as it was last seen.
+  One that's only caught in the middle of an exec may have none.
 - A child that's only glimpsed just after its fork has its parent's name. A long option of an
   interpreter that naming.stet doesn't list is taken to have no value in the next word.
 - On the timeline, a process joins the row of an ancestor that runs the same program, and a program

@@ -113,26 +113,37 @@ fn Sampler.look_into(edit self, at: Size) {
 
   // Its children and its arguments are looked up by its number. They're really its own only if it's
   // still there afterward.
-  arguments = arguments_if_still_there(@watched[at]) catch e {
+  reading = with_arguments(@watched[at]) catch e {
     @note(e)
     none
   }
 
-  if arguments is some(words) {
-    @watched[at].arguments = words
-    @watched[at].needs_arguments = false
+  if reading is some(process) {
+    @watched[at] = process
     @watched.append(children)
   } else {
     for child in children { @forget(child.pid) }
   }
 }
 
-fn arguments_if_still_there(process: Watched) -> List<Text>? {
-  words: List<Text> = if process.needs_arguments { Procfs.arguments(process.pid) } else { [] }
-  _ = try read_settled(process.pid)
+// Returns none if the process has gone. If its name has changed, the arguments may be either
+// program's, so they're read again under the new name. If it changes again, they wait for the next
+// sample. The times stay as they were, since those have to be read with parents first.
+fn with_arguments(take process: Watched) -> Watched? {
+  var latest = process
+  for _ in 0..2 {
+    words: List<Text> = if latest.needs_arguments { Procfs.arguments(latest.pid) } else { [] }
+    now = try read_settled(latest.pid)
+    if not latest.needs_arguments or now.name == latest.stat.name {
+      // A process has no arguments while it exits, so it keeps those that it had.
+      if not words.is_empty() { latest.arguments = words }
+      return Watched { ..latest, needs_arguments: false }
+    }
 
-  // A process has no arguments while it exits, so it keeps those that it had.
-  if words.is_empty() { process.arguments } else { words }
+    latest = latest.updated(Stat { ..latest.stat, name: now.name, arguments_at: now.arguments_at })
+  }
+
+  latest
 }
 
 fn Sampler.watch_children(edit self, parent_pid: Int, has_threads: Bool) -> List<Watched> {
