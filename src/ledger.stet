@@ -29,6 +29,8 @@ pub data Sample { at: Duration, known: List<Sighting?> = [], newcomers: List<Sig
 
 // The numbers of the processes that it found a child of.
 fn Sample.parents(self) -> Set<Int> {
+  claim every pid: Int { result.has(pid) == @finds_child_of(pid) }
+
   var pids = Set<Int>()
   for known in @known {
     if known is some(sighting) { pids.add(sighting.parent_pid) }
@@ -127,6 +129,13 @@ pub fn Ledger.record(edit self, sample: Sample) {
     is_new(@open, sample.known.count(known => known is not none) + at, @closed.size, sighting)
   }
 
+  // Each process that this sample finds ignoring SIGCHLD, and finds a child of, is marked.
+  claim every account in @open {
+    if account.latest.ignores_sigchld and sample.finds_child_of(account.latest.pid) {
+      account.current.discards_child_time
+    }
+  }
+
   // An account that was closed never changes again, whoever gets its process number.
   claim @closed.size >= old @closed.size and identical(@closed[..old @closed.size], old @closed)
   claim @open.size + @closed.size == old (@open.size + @closed.size) + sample.newcomers.size
@@ -154,6 +163,7 @@ pub fn Ledger.record(edit self, sample: Sample) {
         - rollup.passed_to(shares[..at], none)
     invariant work_of(@open) + work_of(before[at..]) + work_of(@closed)
       == (old self).all_work() + rollup.new_work(shares[..at])
+    invariant every kept in @open { is_marked_if_in(kept, parents) }
     invariant @discarded == old @discarded or not rollup.loses_nothing(steps, shares)
     invariant @open.size == sample.known[..at].count(sighting => sighting is not none)
     invariant every i in 0..at {
@@ -194,10 +204,13 @@ fn Ledger.admit(edit self, newcomers: [Sighting], parents: Set<Int>, now: Durati
     is_new(@open, old @open.size + at, @closed.size, sighting)
   }
 
+  claim every at in old @open.size..@open.size { is_marked_if_in(@open[at], parents) }
+
   var ids = ids_by_pid(@open)
   for done, sighting in newcomers {
     invariant @open.size == old @open.size + done and identical(@open[..old @open.size], old @open)
     invariant every pid: Int { ids.get(pid) == id_of_holder(@open, pid) }
+    invariant every at in old @open.size..@open.size { is_marked_if_in(@open[at], parents) }
     invariant every at in 0..done {
       is_new(@open, old @open.size + at, @closed.size, newcomers[at])
     }

@@ -49,6 +49,17 @@ proof fn no_story_has_less_work(open: [Account], known: [Sighting?], steps: [Ste
   }
 }
 
+spec fn Sample.finds_child_of(self, pid: Int) -> Bool {
+  @known.any(known => known is some(child) and child.parent_pid == pid)
+    or @newcomers.any(child => child.parent_pid == pid)
+}
+
+spec fn is_marked_if_in(account: Account, parents: Set<Int>) -> Bool {
+  if account.latest.ignores_sigchld and parents.has(account.latest.pid) {
+    account.current.discards_child_time
+  }
+}
+
 // Whether `now` is the same account as `before`, brought up to date with a sighting.
 spec fn follows(now: Account, before: Account, sighting: Sighting) -> Bool {
   now.id == before.id
@@ -57,6 +68,7 @@ spec fn follows(now: Account, before: Account, sighting: Sighting) -> Bool {
     and now.latest.parent_pid == sighting.parent_pid
     and now.latest.program == sighting.program
     and now.latest.command_line == sighting.command_line
+    and now.latest.ignores_sigchld == sighting.ignores_sigchld
     and now.latest.times.own == max(before.latest.times.own, sighting.times.own)
     and now.latest.times.children == max(before.latest.times.children, sighting.times.children)
     and 0
