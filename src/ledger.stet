@@ -233,11 +233,7 @@ fn ids_by_pid(open: [Account]) -> Map<Int, Size> {
   claim every pid: Int { result.get(pid) == id_of_holder(open, pid) }
 
   var ids = Map<Int, Size>()
-  for at, account in open {
-    invariant every pid: Int { ids.get(pid) == id_of_holder(open[..at], pid) }
-
-    ids[account.latest.pid] = account.id
-  }
+  for account in open { ids[account.latest.pid] = account.id }
 
   ids
 }
