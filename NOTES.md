@@ -1,7 +1,8 @@
 # Notes
 
 ## Open questions
-None.
+- Should a `--to` that's exactly the run's end take in the last sample? That sample isn't before
+  `--to`, but no stretch may begin there, so leaving it out would break rule 10. It's taken in.
 
 ## Rules that must always hold
 1. No second of work is counted twice as it rolls up through the generations, even when a child
@@ -15,6 +16,11 @@ None.
    whatever kills the accountant.
 7. When a sample shows a parent throwing its children's time away, the report names it.
 8. That warning never changes a figure, and the sum still adds up to the usage at exit.
+9. A loaded run gives, byte for byte, the report that the live run would have given with the same
+   options.
+10. However I cut a run into stretches, each program's seen work and each of its two estimates add up
+    exactly to the whole run's.
+11. A stretch's report still marks every estimate, and still adds up to the usage at exit.
 
 ## Other rules
 - The sampling pace, the timeline's look and how to follow orphans each have a default and an option.
@@ -67,4 +73,20 @@ None.
   none, or its name has a `=`, it's started through /bin/sh, which may add or drop some variables.
 - A script with no `#!` line is also started through /bin/sh. When env is used, it takes any file in
   an unknown format for such a script, so the exit code may not be 126.
-- A report that can't be saved is printed instead. The exit code is then 125, unless the command failed.
+- A report that can't be saved is printed instead, to standard error. The exit code is then 125, unless
+  the command failed. With `--load` it's always 125.
+- `--save` also refuses, before the command runs, a FILE that's a folder, a pipe or a device other
+  than /dev/null, or that the user may not write. A link is followed, and stays a link.
+- A signal that would have been passed on is dropped while the run is being saved.
+- `-o` names the file being saved or loaded if it leads there, by any spelling or link.
+- Without `--width`, a loaded report is as wide as standard error's terminal, as a live one is.
+- A run ends at its last sample. Times are compared exactly and printed rounded down, so a `--to` that's
+  copied from the first line usually stops just short of the last samples.
+- A process ran a program in a stretch if the timeline has it alive as that program at any time there:
+  from its start, or the last sample before its exec, until it was last seen running or first seen
+  to have exited. It's "glimpsed" if just one sample of the whole run saw it.
+- A row that's only shown for the sake of one below it counts toward `--rows`. If the two don't both
+  fit, neither is shown, and nor is any row with less work.
+- Work that a stretch's first sample found is all in the totals. It's drawn at the rate that it has in
+  the whole run's timeline, so the picture leaves off what falls before the stretch.
+- An axis with no room for a round time is marked with the stretch's start.
