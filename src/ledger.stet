@@ -300,7 +300,14 @@ fn Account.charged(
   if is_new_stint { earlier.push(replace(edit current, Stint.new(from))) }
 
   seen = sighting.times.own - @latest.times.own
-  current.charge(Burst { from, to, seen, estimated: estimate.all }, estimate.last_moments)
+  current.charge(Burst {
+    from,
+    to,
+    seen,
+    estimated: estimate.all,
+    last_moments: estimate.last_moments,
+  })
+
   current.program = sighting.program
   current.command_line = sighting.command_line
   if not @latest.has_exited { current.until = to }

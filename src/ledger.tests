@@ -21,8 +21,8 @@ test "a child's time isn't counted again in its parent, or in its grandparent" {
   expect (books.collected, books.discarded) == (135, 0)
   expect books.accounts().map(account => account.current.until) == [3s, 2s, 1s]
   expect books.accounts()[1].current.bursts == [
-    Burst { from: 0s, to: 1s, seen: 2, estimated: 0 },
-    Burst { from: 1s, to: 2s, seen: 1, estimated: 40 },
+    Burst { from: 0s, to: 1s, seen: 2, estimated: 0, last_moments: 0 },
+    Burst { from: 1s, to: 2s, seen: 1, estimated: 40, last_moments: 40 },
   ]
 }
 
@@ -94,4 +94,6 @@ test "a busy child's last moments aren't taken for tiny helpers, and an idle one
 
   books.record(Sample { at: 4s, known: [sighting(5, 1, 0, 330), none] })
   expect (books.open[0].estimated, books.open[0].current.last_moments) == (140, 60)
+  expect books.open[0].current.bursts.map(burst => (burst.to, burst.last_moments))
+    == [(3s, 60), (4s, 0)]
 }

@@ -1,8 +1,9 @@
 // A stint is the part of a process's life that it spends running one program.
 import ./rollup { Ticks }
 
-// The work that was charged between two moments.
-pub data Burst { from: Duration, to: Duration, seen: Ticks, estimated: Ticks }
+// The work that was charged between two moments, by the sample that was taken at the second.
+pub data Burst { from: Duration, to: Duration, seen: Ticks, estimated: Ticks, last_moments: Ticks }
+  where last_moments <= estimated
 
 pub type Stint {
   pub program: Text = "",
@@ -24,18 +25,17 @@ pub type Stint {
   // The timeline is drawn from the bursts, which have each tick once, as seen or as estimated.
   claim @bursts.sum(burst => burst.seen) == @seen
   claim @bursts.sum(burst => burst.estimated) == @estimated
+  claim @bursts.sum(burst => burst.last_moments) == @last_moments
 
 pub fn Stint.new(from: Duration) -> Stint { Stint { from, until: from } }
 
 pub fn Stint.work(self) -> Int { @seen + @estimated }
 
 // Adds what one sample found.
-pub fn Stint.charge(edit self, burst: Burst, last_moments: Ticks) {
-  require last_moments <= burst.estimated
-
+pub fn Stint.charge(edit self, burst: Burst) {
   @samples += 1
   @seen += burst.seen
   @estimated += burst.estimated
-  @last_moments += last_moments
+  @last_moments += burst.last_moments
   if burst.seen + burst.estimated > 0 { @bursts.push(burst) }
 }
