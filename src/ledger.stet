@@ -1,6 +1,7 @@
 // Keeps an account for each process that was seen, and brings them up to date at each sample.
 part ledger_proofs
 
+import bytes { Bytes }
 import ./rollup { Share, Step, Ticks, Times }
 import ./stint { Burst, Stint }
 
@@ -62,6 +63,8 @@ pub type Account {
   // Its stint has the name and the command line of one sighting, the latest.
   claim @current.program == @latest.program and @current.command_line == @latest.command_line
 
+pub Account is Bytes
+
 pub fn Account.seen(self) -> Ticks { @latest.times.own }
 
 pub type Ledger {
@@ -87,6 +90,8 @@ spec fn totals_of(accounts: [Account]) -> Int {
   accounts.sum(account => account.latest.times.own + account.latest.times.children)
 }
 
+pub Ledger is Bytes
+
 pub fn Ledger.new() -> Ledger { Ledger {} }
 
 // Returns every account, at the position that is its id.
@@ -94,6 +99,17 @@ pub fn Ledger.accounts(self) -> List<Account> {
   claim is_permutation(result, @open + @closed)
 
   (@open + @closed).sorted_by(account => account.id)
+}
+
+// What a report relies on, beyond the types' claims. Books that come from a file may be anything.
+pub fn Ledger.is_well_formed(self) -> Bool {
+  var work: i128 = 0
+  for at, account in @accounts() {
+    if account.id != at or (account.parent is some(parent) and parent >= at) { return false }
+    work += account.seen() + account.estimated
+  }
+
+  @sampled_at >= 0s and Ticks.of(work) is not none
 }
 
 pub fn Ledger.record(edit self, sample: Sample) {

@@ -1,4 +1,5 @@
 // Runs the command, samples it until it ends, and collects what the kernel reports at each exit.
+import bytes { Bytes }
 import exec
 import io
 import sockets { SignalQueue }
@@ -29,6 +30,8 @@ pub data Run {
   // Why some readings were missed.
   trouble: Text? = none,
 }
+
+pub Run is Bytes { is_saved = true }
 
 pub type CannotStart = missing | not_runnable | failed(system.FsError) | cannot_sample(Text)
 

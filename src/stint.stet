@@ -1,4 +1,5 @@
 // A stint is the part of a process's life that it spends running one program.
+import bytes { Bytes }
 import ./rollup { Ticks }
 
 // The work that was charged between two moments, by the sample that was taken at the second.
@@ -26,6 +27,8 @@ pub type Stint {
   claim @bursts.sum(burst => burst.seen) == @seen
   claim @bursts.sum(burst => burst.estimated) == @estimated
   claim @bursts.sum(burst => burst.last_moments) == @last_moments
+
+pub Stint is Bytes
 
 pub fn Stint.new(from: Duration) -> Stint { Stint { from, until: from } }
 

@@ -1,0 +1,21 @@
+// The form that a run is saved in: a line that says what it is, a checksum, and then the run.
+import bytes
+import crc
+import ./runner { Run }
+
+const first_line = "accountant run\n"
+
+pub fn encode(run: Run) -> List<u8> { sealed(bytes.encode(run)) }
+
+fn sealed(body: [u8]) -> List<u8> { concat([first_line, crc.crc32(0, body).be_bytes(), body]) }
+
+// Returns none if the contents are cut short, garbled or something else.
+pub fn decode(contents: [u8]) -> Run? {
+  rest = try contents.strip_prefix(first_line)
+  checksum = try rest.be32(0)
+  body = rest[4..]
+  if crc.crc32(0, body) != checksum { return none }
+
+  run = try bytes.try_decode<Run>(body)
+  if run.books.is_well_formed() { run } else { none }
+}
