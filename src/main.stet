@@ -2,12 +2,15 @@
 //
 // Runs a command, and reports where its processor time went.
 import cli
+import file_details
 import io
 import sockets
 import system
 import unix
+import ./relay
 import ./report
-import ./runner
+import ./run_file
+import ./runner { Run }
 import ./timeline
 import ./tracks
 
@@ -19,6 +22,7 @@ data Options {
   rows: Rows = 25,                        // the most rows to show in each part of the report
   width: timeline.Width?,                 // the timeline's width, if not the terminal's
   out: cli.File?,                         // where to save the report, in place of standard error
+  save: cli.File?,                        // where to keep the run
   command: cli.Setting,
   arguments: cli.Rest,
 }
@@ -31,6 +35,7 @@ Options is cli.Cli {
   orphans as "--orphans",
   timeline as "--timeline",
   out as "-o --out FILE",
+  save as "--save FILE",
   command as "COMMAND",
   arguments as "ARGUMENT"
 }
@@ -63,8 +68,40 @@ fn deliver(text: Str, out: Path?) -> Bool {
   true
 }
 
+// The file needn't exist yet. A path that can't be looked up fails later, when it's used.
+fn is_same_place(first: Path, second: Path) -> Bool {
+  {
+    if io.is_same_file(first, second) { return true }
+    (a, b) = (file_details.resolve_link(first), file_details.resolve_link(second))
+    io.is_within(a, b) and io.is_within(b, a)
+  } catch _ {
+    false
+  }
+}
+
+// Returns false if the run wasn't saved. A second Ctrl-C that's meant for the build doesn't stop
+// it.
+fn keep(run: Run, path: Path) -> Bool {
+  sockets.receive_signals(relay.relayed, _ => run_file.save(path, run)) catch e {
+    Log.line("accountant: the run wasn't saved: {e}")
+    return false
+  }
+
+  true
+}
+
 fn main() -> u8 {
   options = cli.read<Options>("accountant") catch e { return cli.report(e) }
+  if options.save is some(file) {
+    if options.out is some(out) and is_same_place(out.path(), file.path()) {
+      return cli.report(cli.invalid("accountant", "-o names the file that's being saved"))
+    }
+
+    run_file.check_can_save(file.path()) catch e {
+      return io.report(own_failure, "accountant: the run can't be saved: {e}")
+    }
+  }
+
   name = options.command.text()
   run = runner.run(
     options.command.setting(),
@@ -80,6 +117,7 @@ fn main() -> u8 {
     }
   }
 
+  is_kept = if options.save is some(file) { keep(run, file.path()) } else { true }
   look = report.Look {
     grouping: options.timeline,
     rows: options.rows,
@@ -90,5 +128,9 @@ fn main() -> u8 {
 
   // A shell only stops its own script at Ctrl-C if its child has ended by that signal.
   if run.ending == :killed(unix.SignalKind.int.number) { Signals.exit_with_signal(:int) }
-  if run.ending == :exited(0) and not is_delivered { own_failure } else { run.ending.code() }
+  if run.ending == :exited(0) and not (is_kept and is_delivered) {
+    own_failure
+  } else {
+    run.ending.code()
+  }
 }

@@ -1,11 +1,22 @@
 // The form that a run is saved in: a line that says what it is, a checksum, and then the run.
 import bytes
 import crc
+import io
 import ./runner { Run }
 
 const first_line = "accountant run\n"
 
-pub fn encode(run: Run) -> List<u8> { sealed(bytes.encode(run)) }
+type OnlyTrying {}
+
+// Begins a save and abandons it, which leaves an earlier file as it was.
+pub fn check_can_save(path: Path) {
+  io.save_with(path, _ => fail OnlyTrying {}) catch OnlyTrying(_) {}
+}
+
+// Command lines may hold secrets, so only its owner may read the file.
+pub fn save(path: Path, run: Run) { io.save_private(path, encode(run)) }
+
+fn encode(run: Run) -> List<u8> { sealed(bytes.encode(run)) }
 
 fn sealed(body: [u8]) -> List<u8> { concat([first_line, crc.crc32(0, body).be_bytes(), body]) }
 

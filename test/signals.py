@@ -39,6 +39,12 @@ process = start("echo ready; exec sleep 30")
 os.killpg(process.pid, signal.SIGINT)
 expect_end(process, -signal.SIGINT)
 
+# The run is still saved.
+process = start("echo ready; exec sleep 30", "--save", "interrupted.run")
+os.killpg(process.pid, signal.SIGINT)
+expect_end(process, -signal.SIGINT)
+assert os.path.getsize("interrupted.run") > 0
+
 # A supervisor's SIGTERM is passed on, and the command may handle it.
 process = start("trap 'exit 9' TERM; echo ready; for i in $(seq 300); do sleep 0.1; done")
 process.terminate()
