@@ -1,4 +1,5 @@
 // accountant [OPTIONS] COMMAND [ARGUMENT...]
+// accountant [OPTIONS] --load FILE
 //
 // Runs a command, and reports where its processor time went.
 import cli
@@ -14,18 +15,32 @@ import ./runner { Run }
 import ./timeline
 import ./tracks
 
-// Runs a command, and reports where its processor time went.
+// The limits can't name the options' files (see package.stet), so this says all that's written.
+claim never uses files except [
+  files.read,
+  Exec.spawn,
+  deliver,
+  run_file.check_can_save,
+  run_file.save,
+]
+
 data Options {
-  every: Pace = 50ms,                     // how often to sample
-  orphans: runner.Orphans = :leave,       // whether to wait for processes that outlive the command
+  every: Pace?,  // how often to sample (50ms by default)
+  // whether to wait for processes that outlive the command (leave by default)
+  orphans: runner.Orphans?,
   timeline: tracks.Grouping = :programs,  // what the timeline has a row for
   rows: Rows = 25,                        // the most rows to show in each part of the report
   width: timeline.Width?,                 // the timeline's width, if not the terminal's
-  out: cli.File?,                         // where to save the report, in place of standard error
+  out: cli.File?,                         // where to save the report, in place of printing it
   save: cli.File?,                        // where to keep the run
-  command: cli.Setting,
-  arguments: cli.Rest,
+  load: cli.File?,                        // a saved run to report on, in place of a command
 }
+  where if load is not none { save is none and every is none and orphans is none },
+    "--load doesn't go with --save, --every or --orphans"
+
+// Runs a command, or loads a saved run, and reports where its processor time went.
+data CommandLine { options: Options, command: cli.Setting, arguments: cli.Rest }
+  where options.load is none, "--load takes the place of a command"
 
 type Rows = Int where it >= 1
 type Pace = Duration where it > 0s, "has to be more than zero"
@@ -36,20 +51,26 @@ Options is cli.Cli {
   timeline as "--timeline",
   out as "-o --out FILE",
   save as "--save FILE",
-  command as "COMMAND",
-  arguments as "ARGUMENT"
+  load as "--load FILE"
 }
+
+CommandLine is cli.Cli { command as "COMMAND", arguments as "ARGUMENT" }
 
 // These are the codes that env and time use, since a command seldom does.
 const own_failure: u8 = 125
 const cannot_run: u8 = 126
 const not_found: u8 = 127
 
+const default_pace = 50ms
 const default_width: timeline.Width = 100
 
 fn terminal_width() -> timeline.Width {
   :ok(columns, _) = Terminal.size(:error) else return default_width
   timeline.Width.of(columns) else default_width
+}
+
+fn Options.look(self) -> report.Look {
+  report.Look { grouping: @timeline, rows: @rows, width: @width else terminal_width() }
 }
 
 // Standard output belongs to the command. A report may have taken an hour to make, so if it can't
@@ -90,11 +111,12 @@ fn keep(run: Run, path: Path) -> Bool {
   true
 }
 
-fn main() -> u8 {
-  options = cli.read<Options>("accountant") catch e { return cli.report(e) }
+fn refuse(why: LogLine) -> u8 { cli.report(cli.invalid("accountant", why)) }
+
+fn report_live(command: cli.Setting, arguments: [Text], options: Options) -> u8 {
   if options.save is some(file) {
     if options.out is some(out) and is_same_place(out.path(), file.path()) {
-      return cli.report(cli.invalid("accountant", "-o names the file that's being saved"))
+      return refuse("-o names the file that's being saved")
     }
 
     run_file.check_can_save(file.path()) catch e {
@@ -102,12 +124,12 @@ fn main() -> u8 {
     }
   }
 
-  name = options.command.text()
+  name = command.text()
   run = runner.run(
-    options.command.setting(),
-    options.arguments.texts(),
-    options.every,
-    options.orphans,
+    command.setting(),
+    arguments,
+    options.every else default_pace,
+    options.orphans else :leave,
   ) catch e {
     return match e {
       :missing => io.report(not_found, "accountant: {name}: command not found")
@@ -118,13 +140,7 @@ fn main() -> u8 {
   }
 
   is_kept = if options.save is some(file) { keep(run, file.path()) } else { true }
-  look = report.Look {
-    grouping: options.timeline,
-    rows: options.rows,
-    width: options.width else terminal_width(),
-  }
-
-  is_delivered = deliver(report.text(run, look), options.out?.path())
+  is_delivered = deliver(report.text(run, options.look()), options.out?.path())
 
   // A shell only stops its own script at Ctrl-C if its child has ended by that signal.
   if run.ending == :killed(unix.SignalKind.int.number) { Signals.exit_with_signal(:int) }
@@ -133,4 +149,41 @@ fn main() -> u8 {
   } else {
     run.ending.code()
   }
+}
+
+fn report_saved(path: Path, options: Options) -> u8 {
+  // Loading a run runs nothing.
+  claim never uses programs
+
+  if options.out is some(out) and is_same_place(out.path(), path) {
+    return refuse("-o names the file that's being loaded")
+  }
+
+  loaded = run_file.load(path) catch e { return io.report(own_failure, "accountant: {e}") }
+  run = loaded else return io.report(own_failure, "accountant: {path}: not a saved run")
+  text = report.text(run, options.look())
+  if options.out is some(out) {
+    return if deliver(text, out.path()) { 0 } else { own_failure }
+  }
+
+  io.write_stdout(text) catch e {
+    // A reader such as `head` has had all that it wants.
+    if e.reason is :closed { return 0 }
+    return io.report(own_failure, "accountant: the report was lost: {e}")
+  }
+
+  0
+}
+
+// std/cli only leaves a command's own options alone if the command is required. So a command line
+// that has none is read again, as options alone.
+fn main() -> u8 {
+  line = cli.read<CommandLine>("accountant") catch refusal {
+    if refusal.reason is not :too_few { return cli.report(refusal) }
+    options = cli.read<Options>("accountant") catch e { return cli.report(e) }
+    file = options.load else return cli.report(refusal)
+    return report_saved(file.path(), options)
+  }
+
+  report_live(line.command, line.arguments.texts(), line.options)
 }

@@ -43,7 +43,8 @@ expect_end(process, -signal.SIGINT)
 process = start("echo ready; exec sleep 30", "--save", "interrupted.run")
 os.killpg(process.pid, signal.SIGINT)
 expect_end(process, -signal.SIGINT)
-assert os.path.getsize("interrupted.run") > 0
+report = subprocess.check_output([os.environ["PROGRAM"], "--load", "interrupted.run"], text=True)
+assert report.startswith("The command was killed by signal 2."), report
 
 # A supervisor's SIGTERM is passed on, and the command may handle it.
 process = start("trap 'exit 9' TERM; echo ready; for i in $(seq 300); do sleep 0.1; done")

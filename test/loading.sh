@@ -1,0 +1,33 @@
+#!/bin/sh
+# A real build is saved, and then looked at again.
+set -eu
+. "$(dirname "$0")/helpers"
+need_perl
+
+cat > early.pl <<'END'
+1 until (times)[0] + (times)[1] >= $ARGV[0];
+END
+
+cat > gen.pl <<'END'
+until ((times)[2] + (times)[3] >= $ARGV[0]) {
+  if (!fork) { $x++ for 1 .. 100000; exit 0 }
+  wait;
+}
+END
+
+printf '%s\n' 'perl early.pl 0.3' 'sleep 2.5' 'perl gen.pl 0.6' 'echo failed' 'exit 3' > build.sh
+expect_exit 3 "$PROGRAM" --save build.run --width 80 -o live.txt sh build.sh
+echo failed | diff - out
+expect_exit 0 "$PROGRAM" --load build.run --width 80 -o loaded.txt
+[ ! -s out ]
+cmp live.txt loaded.txt
+
+# A run may come from a pipe, and a report that's lost is a failure.
+cat build.run | "$PROGRAM" --load /dev/stdin --width 80 | cmp live.txt -
+expect_exit 125 sh -c '"$PROGRAM" --load build.run > /dev/full'
+
+for file in live.txt /dev/zero; do
+  expect_exit 125 "$PROGRAM" --load $file
+  expect_line err "$file.*: not a saved run"
+  [ ! -s out ]
+done
