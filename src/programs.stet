@@ -34,13 +34,13 @@ pub fn of(entries: [Entry]) -> List<Program> {
     stint = entry.stint
     name = stint.program
     edit program = programs.get_or_insert(name, Program { name })
-    program.processes += 1
+    if entry.is_in_stretch { program.processes += 1 }
     program.seen += stint.seen
     program.brief_children += stint.estimated - stint.last_moments
     program.last_moments += stint.last_moments
     if stint.discards_child_time { program.discards_child_time = true }
 
-    if entry.is_glimpsed and entry.parent is some(id) {
+    if entry.is_in_stretch and entry.is_glimpsed and entry.parent is some(id) {
       parent = entries[id].stint.program
       programs.get_or_insert(parent, Program { name: parent }).glimpsed.increment(name)
     }

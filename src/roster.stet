@@ -2,6 +2,7 @@
 // turning into another program keeps its own work.
 import ./ledger { Account }
 import ./stint { Stint }
+import ./stretch { Stretch }
 
 pub data Entry {
   // Its position in the list.
@@ -12,6 +13,8 @@ pub data Entry {
   // Its process was seen in just one sample.
   is_glimpsed: Bool,
   stint: Stint,
+  // One that isn't in the chosen stretch is only here to keep the others in their places.
+  is_in_stretch: Bool = true,
 }
 
 // Each account has to be at the position that is its id.
@@ -34,6 +37,15 @@ pub fn of(accounts: [Account]) -> List<Entry> {
   }
 
   entries
+}
+
+// The same entries, with only the stretch's work.
+pub fn within(entries: [Entry], stretch: Stretch) -> List<Entry> {
+  entries.map(entry => {
+    stint = entry.stint.within(stretch)
+    is_in_stretch = stretch.meets(stint.from, stint.until) or stint.work() > 0
+    Entry { ..entry, stint, is_in_stretch }
+  })
 }
 
 // How many of a process's stints had ended by then.

@@ -65,3 +65,24 @@ test "a child is below the program that its parent was running when it started" 
   expect of(books.accounts()).map(entry => (entry.id, entry.stint.program, entry.parent))
     == [(0, "gen.sh", none), (1, "cc", 0), (2, "sed", 0), (3, "cc1", 1)]
 }
+
+test "a stretch has the samples from its start up to its end, and the programs that ran then" {
+  entries = entries_for([running("gen.sh", 1, 30), running("gen.sh", 3, 70), running("cc", 50, 70)])
+  expect listed(entries, 0s, 1s) == [("gen.sh", 0, 0)]
+  expect listed(entries, 1s, 2s) == [("gen.sh", 1, 30)]
+  expect listed(entries, 2s, 2999ms) == [("gen.sh", 2, 40), ("cc", 0, 0)]
+  expect listed(entries, 2001ms, each(3s, 1h)) == [("cc", 47, 0)]
+}
+
+test "a process that has exited is only in a stretch if work was found for it there" {
+  zombie = Sighting { ..running("cc", 5), has_exited: true }
+  expect listed(entries_for([zombie, zombie, zombie]), 2s, 3s) == []
+
+  later = Sighting { ..zombie, times: Times { own: 6 } }
+  expect listed(entries_for([zombie, later, later]), 2s, 3s) == [("cc", 1, 0)]
+}
+
+fn listed(entries: [Entry], from: Duration, to: Duration) -> List<(Text, Ticks, Ticks)> {
+  stretch = Stretch.between(from, to, end: 3s) else panic("it's in the run")
+  work(within(entries, stretch).filter(entry => entry.is_in_stretch))
+}

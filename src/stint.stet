@@ -1,6 +1,7 @@
 // A stint is the part of a process's life that it spends running one program.
 import bytes { Bytes }
 import ./rollup { Ticks }
+import ./stretch { Stretch }
 
 // The work that was charged between two moments, by the sample that was taken at the second.
 pub data Burst { from: Duration, to: Duration, seen: Ticks, estimated: Ticks, last_moments: Ticks }
@@ -41,4 +42,16 @@ pub fn Stint.charge(edit self, burst: Burst) {
   @estimated += burst.estimated
   @last_moments += burst.last_moments
   if burst.seen + burst.estimated > 0 { @bursts.push(burst) }
+}
+
+// The same stint, with only the work that the stretch's samples found.
+pub fn Stint.within(self, stretch: Stretch) -> Stint {
+  bursts = @bursts.filter(burst => stretch.has(burst.to))
+  Stint {
+    ..self,
+    seen: bursts.sum(burst => burst.seen),
+    estimated: bursts.sum(burst => burst.estimated),
+    last_moments: bursts.sum(burst => burst.last_moments),
+    bursts,
+  }
 }
