@@ -21,10 +21,13 @@ type Branch {
 pub fn by_program(entries: [Entry], rows: Int) -> List<Track> {
   branches = grow_branches(entries)
 
-  // A branch has no more work than its parent, and comes after it, so its parent is always kept
-  // too.
-  ranked = List.filled_by(branches.size, at => Size(at)).sorted_by(at => -branches[at].work)
-  kept = ranked.first_items(rows).sorted()
+  // A branch has no more work than its parent, and comes after it, so its parent is ranked first.
+  ranked = List
+    .filled_by(branches.size, at => Size(at))
+    .filter(at => not branches[at].members.is_empty())
+    .sorted_by(at => -branches[at].work)
+  shown = first_that_fit(branches, ranked, rows)
+  kept = shown.keys().sorted()
 
   var tracks = List<Track>(), pending = kept.filter(at => branches[at].parent is none).reversed()
   while pending.pop() is some(next) {
@@ -32,7 +35,26 @@ pub fn by_program(entries: [Entry], rows: Int) -> List<Track> {
     pending.append(kept.filter(at => branches[at].parent == next).reversed())
   }
 
-  with_others(tracks, ranked[kept.size..].flat_map(at => copy branches[at].members))
+  others = ranked.filter(at => not shown.has(at))
+  with_others(tracks, others.flat_map(at => copy branches[at].members))
+}
+
+// A branch with no member in the stretch is only shown along with one below it, and takes a row
+// too.
+fn first_that_fit(branches: [Branch], ranked: [Size], rows: Int) -> Set<Size> {
+  var shown = Set<Size>()
+  for candidate in ranked {
+    var needed = List<Size>(), next: Size? = candidate
+    while next is some(at) and not shown.has(at) {
+      needed.push(at)
+      next = branches[at].parent
+    }
+
+    if shown.size + needed.size > rows { break }
+    shown.extend(needed)
+  }
+
+  shown
 }
 
 fn grow_branches(entries: [Entry]) -> List<Branch> {
@@ -49,7 +71,7 @@ fn grow_branches(entries: [Entry]) -> List<Branch> {
       branches.push(Branch { program, is_orphan, parent, depth })
     }
 
-    branches[at].members.push(entry.id)
+    if entry.is_in_stretch { branches[at].members.push(entry.id) }
     branches[at].work += entry.stint.work()
     branch_of.push(at)
   }
@@ -77,7 +99,8 @@ fn label(branch: Branch) -> Text {
 
 // Has a track for each of the busiest processes, in the order that they were found.
 pub fn by_process(entries: [Entry], rows: Int) -> List<Track> {
-  ranked = entries.map(entry => entry.id).sorted_by(id => -entries[id].stint.work())
+  ids = entries.filter_map(entry => if entry.is_in_stretch { some(entry.id) } else { none })
+  ranked = ids.sorted_by(id => -entries[id].stint.work())
   kept = ranked.first_items(rows).sorted()
   tracks = kept.map(id => {
     stint = entries[id].stint

@@ -1,5 +1,6 @@
 import ./ledger { Ledger, Sample, Sighting }
 import ./rollup { Ticks, Times }
+import ./stint { Stint }
 
 // Each process is its program, its parent's number and its times. They're numbered from 10.
 fn entries_with(processes: [(Text, Int, Times)]) -> List<Entry> {
@@ -94,4 +95,41 @@ test "the rows that are kept have the most work, seen and estimated together" (
 
   expect_busiest(by_process(entries, rows), by_process(entries, entries.size), rows, entries)
   expect_busiest(by_program(entries, rows), by_program(entries, entries.size), rows, entries)
+}
+
+// The same entries, in a stretch that has just some of them.
+fn only(entries: [Entry], ids: [Int]) -> List<Entry> {
+  entries.map(entry => {
+    if ids.has(entry.id) { return entry }
+    var stint = Stint.new(0s)
+    stint.program = entry.stint.program
+    Entry { ..entry, stint, is_in_stretch: false }
+  })
+}
+
+test "a row with no process in the stretch is only shown above one that's shown" {
+  entries = only(build(), [6, 7])
+  expect labels(by_program(entries, 9)) == ["make", "  gcc", "    cc1", "make (orphan)"]
+  expect labels(by_program(entries, 3)) == ["make", "  gcc", "    cc1", "(1 other)"]
+  expect labels(by_program(entries, 2)) == ["(2 others)"]
+  expect labels(by_process(entries, 9)) == ["16 cc1", "17 make"]
+  expect labels(by_program(only(build(), [7]), 9)) == ["make (orphan)"]
+}
+
+test "just the stretch's processes are on a track, and an empty track has one below it" (
+  processes: List<(u8, u8, u8, Bool)>,
+  rows: Rows,
+) {
+  all = entries_of(
+    processes.map(((name, parent, own, _)) => ("{name % 4}", 9 + Int(parent % 8), Ticks(own)))
+  )
+  ids = all.map(entry => Int(entry.id)).filter(id => processes[id].3)
+  for tracks in [by_program(only(all, ids), rows), by_process(only(all, ids), rows)] {
+    expect tracks.flat_map(track => track.members.map(id => Int(id))).sorted() == ids
+    expect tracks.count(track => not track.label.contains("other")) <= rows
+    indents = tracks.map(track => track.label.size - track.label.trim_start().size)
+    for at, track in tracks {
+      if track.members.is_empty() { expect indents[at + 1] == indents[at] + 2 }
+    }
+  }
 }
