@@ -7,6 +7,7 @@ import ./programs { Program }
 import ./rollup { tick }
 import ./roster
 import ./runner { Run }
+import ./stretch { Stretch }
 import ./timeline
 import ./tracks
 
@@ -23,7 +24,7 @@ pub fn text(run: Run, look: Look) -> Text {
 
   sections = [
     heading(run) + warnings(busiest),
-    timeline.draw(entries, rows, run.books.sampled_at, look.width),
+    timeline.draw(entries, rows, Stretch.whole(run.books.sampled_at), look.width),
     command_lines(rows),
     by_program(busiest, look.rows),
     findings(busiest),

@@ -4,6 +4,8 @@ import unicode
 import ./amounts { estimate, time }
 import ./roster { Entry }
 import ./rollup { tick }
+import ./stint { Burst }
+import ./stretch { Stretch }
 import ./tracks { Track }
 
 // What a track did in one column's time. The amounts are the average number of processors in use.
@@ -18,8 +20,8 @@ const min_total_columns = 11
 // The narrowest that leaves room for a label, a total and a picture.
 pub type Width = Int where 50 <= it <= 10_000, "has to be from 50 to 10,000"
 
-pub fn draw(entries: [Entry], rows: [Track], length: Duration, width: Width) -> Text {
-  if entries.is_empty() or length == 0s { return "" }
+pub fn draw(entries: [Entry], rows: [Track], stretch: Stretch, width: Width) -> Text {
+  if rows.is_empty() or stretch.length() == 0s { return "" }
 
   labels = rows.map(track => printf.replace_control_chars(track.label))
   widths = labels.map(label => max(unicode.display_width(label), estimate_label(label).size))
@@ -28,7 +30,7 @@ pub fn draw(entries: [Entry], rows: [Track], length: Duration, width: Width) -> 
   all_work = tick * entries.sum(entry => entry.stint.work())
   total_columns = max(min_total_columns, estimate(all_work).size + 1)
   columns = width - label_columns - total_columns - 1
-  cells = rows.map(track => cells_of(track, entries, length, columns))
+  cells = rows.map(track => cells_of(track, entries, stretch, columns))
 
   // Every row has the same scale, so that they can be compared.
   var full = 1.0
@@ -36,7 +38,7 @@ pub fn draw(entries: [Entry], rows: [Track], length: Duration, width: Width) -> 
     for cell in row { full = max(full, max(cell.seen, cell.estimated).round()) }
   }
 
-  var text = line("TIMELINE", label_columns, axis(length, columns), "")
+  var text = line("TIMELINE", label_columns, axis(stretch, columns), "")
   for at, track in rows {
     seen = tick * track.members.sum(id => entries[id].stint.seen)
     picture = cells[at].map(cell => seen_mark(cell, full)).join("")
@@ -73,25 +75,43 @@ fn mark(marks: [Text], amount: F64, full: F64) -> Text? {
   marks[(amount / full * F64(marks.size)).ceil().to_int_clamped(1, marks.size) - 1]
 }
 
-fn cells_of(track: Track, entries: [Entry], length: Duration, columns: Int) -> List<Cell> {
+fn cells_of(track: Track, entries: [Entry], stretch: Stretch, columns: Int) -> List<Cell> {
   var cells = List.filled(columns, Cell {})
-  column_seconds = length.float_seconds() / F64(columns)
+  column_seconds = stretch.length().float_seconds() / F64(columns)
   processors_per_tick = tick.float_seconds() / column_seconds
   for id in track.members {
     stint = entries[id].stint
-    spread(stint.from, stint.until, column_seconds, columns, (column, _) => {
-      cells[column].is_alive = true
-    })
+    spread(
+      stint.from - stretch.from,
+      stint.until - stretch.from,
+      column_seconds,
+      columns,
+      (column, _) => { cells[column].is_alive = true },
+    )
 
     for burst in stint.bursts {
-      spread(burst.from, burst.to, column_seconds, columns, (column, part) => {
-        cells[column].seen += F64(burst.seen) * part * processors_per_tick
-        cells[column].estimated += F64(burst.estimated) * part * processors_per_tick
-      })
+      scale = processors_per_tick * part_after(stretch.from, burst)
+      spread(
+        max(burst.from - stretch.from, 0s),
+        burst.to - stretch.from,
+        column_seconds,
+        columns,
+        (column, part) => {
+          cells[column].seen += F64(burst.seen) * part * scale
+          cells[column].estimated += F64(burst.estimated) * part * scale
+        },
+      )
     }
   }
 
   cells
+}
+
+// A stretch's first sample finds work from before it. Squeezing that in would show processors that
+// were never busy, so it's left off the picture. A sliver always stays, so that it gets a mark.
+fn part_after(start: Duration, burst: Burst) -> F64 {
+  if burst.from >= start { return 1.0 }
+  max(burst.to - start, 1us).float_seconds() / (burst.to - burst.from).float_seconds()
 }
 
 // Calls `add` for each column that a stretch of time touches, with the part of it that's there.
@@ -112,17 +132,20 @@ const five_minutes = 300_000
 const axis_spacing = 10
 
 // Marks round times, each in the column that it falls in.
-fn axis(length: Duration, columns: Int) -> Text {
+fn axis(stretch: Stretch, columns: Int) -> Text {
+  length = stretch.length()
   shortest = (length * axis_spacing / columns).ms()
   step =
     1ms * (round_steps_ms.first_where(ms => ms >= shortest) else shortest.round_up(five_minutes))
 
-  var text = "", moment = 0s
+  var text = "", moment = stretch.from.round_up(step)
   loop {
-    column = Int(i128(moment.micros()) * columns / length.micros())
+    column = Int(i128((moment - stretch.from).micros()) * columns / length.micros())
     label = if step >= 1m and moment > 0s { "|{moment.seconds() / 60}m" } else { "|{moment}" }
-    if column + label.size > columns { return text }
+    if column + label.size > columns { break }
     if column >= text.size { text = text.pad_end(column) + label }
     moment += step
   }
+
+  if text.is_empty() { "|{stretch.from}" } else { text }
 }

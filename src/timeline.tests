@@ -33,7 +33,7 @@ fn build() -> Ledger {
 
 test "estimates get a row and a look of their own" {
   entries = roster.of(build().accounts())
-  expect draw(entries, tracks.by_program(entries, 9), 20s, 59) == """
+  expect draw(entries, tracks.by_program(entries, 9), Stretch.whole(20s), 59) == """
     TIMELINE        |0s             |10s
     make            ································      0.00s
       gen\u{fffd}.sh       ▁▁▁▁▁▁▁▁▁▁▁▁▁▁▁▁                      1.00s
@@ -57,7 +57,8 @@ test "all of a stretch of time is drawn, and inside the picture" (from: u16, to:
 
 test "rows fit the width, however long the build is" (width: Width, extra_seconds: u32) {
   entries = roster.of(build().accounts())
-  lines = draw(entries, tracks.by_program(entries, 9), 20s + 1s * extra_seconds, width)
+  lines =
+    draw(entries, tracks.by_program(entries, 9), Stretch.whole(20s + 1s * extra_seconds), width)
   for row in lines.lines().first_items(5) { expect unicode.display_width(row) <= width }
 }
 
@@ -66,11 +67,47 @@ test "a long total neither touches its picture nor overruns the width" {
   script = Sighting { pid: 5, parent_pid: 1, times: Times { children: 6_000_000 } }
   books.record(Sample { at: 1h, newcomers: [script] })
   entries = roster.of(books.accounts())
-  picture = draw(entries, tracks.by_program(entries, 9), 1h, 50)
+  picture = draw(entries, tracks.by_program(entries, 9), Stretch.whole(1h), 50)
   row = picture.lines()[2]
   expect row.ends_with("▓ ~1000m00.00s") and unicode.display_width(row) == 50
 }
 
-expect axis(20m, 40) == "|0s       |5m       |10m      |15m"
-expect axis(1ms, 40) == "|0s"
-expect axis(24h * 365 * 114, 2599).starts_with("|0s")
+expect axis(Stretch.whole(20m), 40) == "|0s       |5m       |10m      |15m"
+expect axis(Stretch.whole(1ms), 40) == "|0s"
+expect axis(Stretch.whole(24h * 365 * 114), 2599).starts_with("|0s")
+
+fn between(from: Duration, to: Duration, end: Duration = 1h) -> Stretch {
+  Stretch.between(from, to, end) else panic("it's in the run")
+}
+
+expect axis(between(14s, 24s), 50) == "|14s      |16s      |18s      |20s      |22s"
+expect axis(between(13s, 23s), 50) == "     |14s      |16s      |18s      |20s      |22s"
+expect axis(between(39m, 43m), 40) == "|39m      |40m      |41m      |42m"
+expect axis(between(1001ms, 1002ms), 40) == "|1.001s"
+
+fn picture_of(stretch: Stretch) -> Text {
+  entries = roster.within(roster.of(build().accounts()), stretch)
+  draw(entries, tracks.by_program(entries, 9), stretch, 57)
+}
+
+test "a stretch fills the width, and its first sample's work is counted whole but not squeezed" {
+  expect picture_of(between(18s, 1h, end: 20s)) == """
+    TIMELINE        |18s           |19s
+    make            ······························      0.00s
+      cc1           ██████████████████████████████     20.00s
+    · alive   ▁▄█ seen working   ░▒▓ estimated work below it   █ and ▓ are 2 processors
+
+    """
+}
+
+test "work that's found at a stretch's very start has a mark" {
+  expect picture_of(between(10s, 12s)) == """
+    TIMELINE        |10s           |11s
+    make            ······························      0.00s
+      gen\u{fffd}.sh       ▁                                   1.00s
+        (estimated) ░                                  ~9.00s
+      cc1           ······························      0.00s
+    · alive   ▁▄█ seen working   ░▒▓ estimated work below it   █ and ▓ are 1 processor
+
+    """
+}
