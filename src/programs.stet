@@ -3,6 +3,7 @@ import ./roster { Entry }
 
 pub data Program {
   name: Text,
+  // This is 0 if it only ran outside the chosen stretch, where it may still have earned a warning.
   processes: Int = 0,
   seen: Int = 0,
   // These two are estimates.

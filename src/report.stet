@@ -14,8 +14,9 @@ import ./tracks
 // `rows` is the most that each section lists one by one.
 pub data Look { grouping: tracks.Grouping, rows: Int, width: timeline.Width }
 
-pub fn text(run: Run, look: Look) -> Text {
-  entries = roster.of(run.books.accounts())
+pub fn text(run: Run, look: Look, stretch: Stretch? = none) -> Text {
+  var entries = roster.of(run.books.accounts())
+  if stretch is some(chosen) { entries = roster.within(entries, chosen) }
   busiest = programs.of(entries)
   rows = match look.grouping {
     :programs => tracks.by_program(entries, look.rows)
@@ -23,12 +24,12 @@ pub fn text(run: Run, look: Look) -> Text {
   }
 
   sections = [
-    heading(run) + warnings(busiest),
-    timeline.draw(entries, rows, Stretch.whole(run.books.sampled_at), look.width),
+    heading(run) + warnings(busiest) + showing(stretch),
+    timeline.draw(entries, rows, stretch else Stretch.whole(run.books.sampled_at), look.width),
     command_lines(rows),
-    by_program(busiest, look.rows),
+    by_program(busiest.filter(program => program.processes > 0), look.rows),
     findings(busiest),
-    sum(run),
+    sum(run, stretch.map(_ => work_in(entries))),
   ]
 
   sections.filter(section => not section.is_empty()).join("\n")
@@ -59,6 +60,11 @@ fn warnings(busiest: [Program]) -> Text {
   }
 
   lines
+}
+
+fn showing(stretch: Stretch?) -> Text {
+  chosen = stretch else return ""
+  "Showing {time(chosen.from)} to {time(chosen.to)}.\n"
 }
 
 fn command_lines(rows: [tracks.Track]) -> Text {
@@ -131,13 +137,28 @@ fn findings(busiest: [Program]) -> Text {
 // up.
 fn whole_ticks(usage: Duration) -> Duration { tick * (usage.micros() / tick.micros()) }
 
-fn sum(run: Run) -> Text {
+data Work { seen: Duration, estimated: Duration }
+
+fn work_in(entries: [roster.Entry]) -> Work {
+  Work {
+    seen: tick * entries.sum(entry => entry.stint.seen),
+    estimated: tick * entries.sum(entry => entry.stint.estimated),
+  }
+}
+
+fn sum(run: Run, in_stretch: Work? = none) -> Text {
   totals = balance.of(run.books, whole_ticks(run.command_usage + run.orphan_usage))
-  work = totals.seen + totals.estimated
+  work = in_stretch else Work { seen: totals.seen, estimated: totals.estimated }
+  whole = work.seen + work.estimated
   var rows: List<List<Text>> = [
-    ["Seen in samples", time(totals.seen), share(totals.seen, 0s, work)],
-    ["Estimated", estimate(totals.estimated), share(0s, totals.estimated, work)],
+    ["Seen in samples", time(work.seen), share(work.seen, 0s, whole)],
+    ["Estimated", estimate(work.estimated), share(0s, work.estimated, whole)],
   ]
+
+  if in_stretch is not none {
+    rows.push(["Seen at other times", time(totals.seen - work.seen)])
+    rows.push(["Estimated at other times", estimate(totals.estimated - work.estimated)])
+  }
 
   if not run.books.open.is_empty() {
     left = run.books.open.size.with_noun("process", "processes")

@@ -1,6 +1,6 @@
 import ./builds {
-  Birth, Build, Change, Name, Narrow, Round, Rows, cells, estimated_in, figure, run_of, section,
-  seen_in,
+  Birth, Build, Change, Growth, Name, Narrow, Round, Rows, cells, estimated_in, figure, run_of,
+  section, seen_in,
 }
 import ./ledger { Ledger, Sample, Sighting }
 import ./rollup { Ticks, Times }
@@ -190,15 +190,10 @@ test "the child of a process that reuses a number isn't taken for the last holde
 
 // From here on, whole reports are read back as a person would read them, for generated builds.
 
-test "the timeline has all the work, with estimates marked and on rows of their own" (
-  build: Build,
-  grouping: tracks.Grouping,
-  rows: Rows,
-  width: Narrow,
-) {
-  (run, shown) = run_of(build)
+// Returns the seen and the estimated work, and expects each to be drawn and marked as what it is.
+fn marked_timeline_totals(report: Str) -> (Int, Int) {
   var seen = 0, estimated = 0
-  for line in section(text(run, Look { grouping, rows, width }), "TIMELINE") {
+  for line in section(report, "TIMELINE") {
     if line.starts_with("· alive") { continue }
     total = figure(line.words().last() else "")
     if total.is_marked { estimated += total.hundredths } else { seen += total.hundredths }
@@ -207,7 +202,18 @@ test "the timeline has all the work, with estimates marked and on rows of their 
       == (not total.is_marked and total.hundredths > 0)
   }
 
-  expect (seen, estimated) == (seen_in(shown), estimated_in(run))
+  (seen, estimated)
+}
+
+test "the timeline has all the work, with estimates marked and on rows of their own" (
+  build: Build,
+  grouping: tracks.Grouping,
+  rows: Rows,
+  width: Narrow,
+) {
+  (run, shown) = run_of(build)
+  expect marked_timeline_totals(text(run, Look { grouping, rows, width }))
+    == (seen_in(shown), estimated_in(run))
 }
 
 test "each process is listed with the command line of the program that its row names" (
@@ -223,33 +229,41 @@ test "each process is listed with the command line of the program that its row n
   }
 }
 
+// Returns the seen and the estimated work, and expects whatever has an estimate in it to be marked.
+fn marked_program_totals(report: Str) -> (Int, Int) {
+  var seen = 0, estimated = 0
+  for line in section(report, "BY PROGRAM") {
+    [_, _, own, brief, last, share] = cells(line) else panic("a row has six cells")
+    expect [own, brief, last].map(cell => figure(cell).is_marked) == [false, true, true]
+
+    unseen = figure(brief).hundredths + figure(last).hundredths
+    expect share.starts_with("~") == (unseen > 0)
+    seen += figure(own).hundredths
+    estimated += unseen
+  }
+
+  for line in report.lines().filter(line => line.contains(" spent ")) {
+    for word in line.words() {
+      if word.bytes.any(byte => byte.is_digit()) { expect word.starts_with("~") }
+    }
+  }
+
+  (seen, estimated)
+}
+
 test "each program's seen work is its own, and whatever has an estimate in it is marked" (
   build: Build,
   rows: Rows,
 ) {
   (run, shown) = run_of(build)
   report = text(run, Look { grouping: :programs, rows, width: 100 })
-  var seen = 0, estimated = 0
-  for line in section(report, "BY PROGRAM") {
-    [name, _, own, brief, last, share] = cells(line) else panic("a row has six cells")
-    expect [own, brief, last].map(cell => figure(cell).is_marked) == [false, true, true]
+  expect marked_program_totals(report) == (seen_in(shown), estimated_in(run))
 
-    // A program is only charged for what happened while a process was running it.
-    unseen = figure(brief).hundredths + figure(last).hundredths
-    if shown.get(name) is some(growth) {
-      expect figure(own).hundredths == growth.own
-      expect unseen <= growth.children
-    }
-
-    expect share.starts_with("~") == (unseen > 0)
-    seen += figure(own).hundredths
-    estimated += unseen
-  }
-
-  expect (seen, estimated) == (seen_in(shown), estimated_in(run))
-  for line in report.lines().filter(line => line.contains(" spent ")) {
-    for word in line.words() {
-      if word.bytes.any(byte => byte.is_digit()) { expect word.starts_with("~") }
+  // A program is only charged for what happened while a process was running it.
+  for row in section(report, "BY PROGRAM").map(line => cells(line)) {
+    if shown.get(row[0]) is some(growth) {
+      expect figure(row[2]).hundredths == growth.own
+      expect figure(row[3]).hundredths + figure(row[4]).hundredths <= growth.children
     }
   }
 }
@@ -328,4 +342,141 @@ test "ignoring SIGCHLD changes nothing in the report but the warnings" (
   look = Look { grouping, rows, width: 100 }
   expect text(run_of(build).0, look).lines().filter(line => not line.contains("SIGCHLD"))
     == text(run_of(Build { ..build, rounds }).0, look).lines()
+}
+
+test "a stretch has its own work and processes, below the whole run's first lines" {
+  make = named("make", sighting(5, 1, 0))
+  pool = ignoring(named("pool", sighting(6, 5, 900)))
+  (helper, script) = (named("sed", sighting(7, 6, 0)), named("gen.sh", sighting(8, 5, 1, 5)))
+  waited = Sighting { ..make, times: Times { children: 900 } }
+  var books = Ledger.new()
+  books.record(Sample {
+    at: 1s,
+    newcomers: [make, pool, helper, script, named("cut", sighting(9, 8, 0))],
+  })
+
+  books.record(Sample {
+    at: 2s,
+    known: [
+      waited,
+      none,
+      none,
+      Sighting { ..script, times: Times { own: 11, children: 35 } },
+      none,
+    ],
+    newcomers: [Sighting { ..named("expr", sighting(10, 8, 0)), started: 1990ms }],
+  })
+
+  books.record(Sample { at: 3s, known: [none, none, none] })
+  run = Run { ending: :exited(0), books, command_usage: 9470ms, trouble: "oh" }
+  look = Look { grouping: :programs, rows: 9, width: 57 }
+  expect text(run, look, Stretch.between(1500ms, 1h, end: 3s)) == """
+    The command exited with 0. In 3.00s, 3 samples saw 6 processes, at a cost of 0.00s.
+    Some readings were missed: oh
+    pool ignores SIGCHLD, so the work of its brief children is in no figure.
+    Showing 1.50s to 3.00s.
+
+    TIMELINE                   |2s
+    make              ··········                        0.00s
+      gen.sh          ▁▁▁▁▁▁▁▁▁▁                        0.10s
+        (estimated)   ░░░░░░░░░░                       ~0.30s
+        expr                   ·                        0.00s
+    · alive   ▁▄█ seen working   ░▒▓ estimated work below it   █ and ▓ are 1 processor
+
+    BY PROGRAM  Processes   Seen  Brief children  Children's last moments  Share
+    gen.sh              1  0.10s          ~0.30s                   ~0.00s  ~100%
+    (2 others)          2  0.00s          ~0.00s                   ~0.00s     0%
+
+    gen.sh spent an estimated ~0.30s, ~75% of all the work, on children too brief to measure.
+      Samples glimpsed expr ×1.
+
+    THE SUM
+    Seen in samples            0.10s   25%
+    Estimated                 ~0.30s  ~75%
+    Seen at other times        9.01s
+    Estimated at other times  ~0.05s
+    Unexplained                0.01s
+    Reported at exit           9.47s
+
+    """
+}
+
+// A generated build has a sample each second, so these fall both on samples and between them.
+type HalfSeconds = Int where 0 <= it <= 13
+
+// Adds each program's seen work and its two estimates, by its name and their column.
+fn add_figures(edit totals: Map<(Text, Int), Int>, report: Str) {
+  for row in section(report, "BY PROGRAM").map(line => cells(line)) {
+    for column in 2..=4 {
+      amount = figure(row[column]).hundredths
+      if amount != 0 { totals.get_or_insert((row[0], column), 0) += amount }
+    }
+  }
+}
+
+test "however a run is cut, each program's three figures add up to the whole run's" (
+  build: Build,
+  cuts: Set<HalfSeconds>,
+) {
+  run = run_of(build).0
+  look = Look { grouping: :programs, rows: Name.all.size, width: 100 }
+  var whole = Map<(Text, Int), Int>(), parts = Map<(Text, Int), Int>(), from = 0s
+  add_figures(edit whole, text(run, look))
+  for to in cuts.keys().sorted().map(cut => 500ms * cut) + [1h] {
+    if Stretch.between(from, to, run.books.sampled_at) is some(stretch) {
+      add_figures(edit parts, text(run, look, stretch))
+    }
+
+    from = to
+  }
+
+  expect parts == whole
+}
+
+// The same build, stopped before the first sample that's taken at or after a moment.
+fn stopped_before(moment: HalfSeconds, build: Build) -> (Run, Map<Text, Growth>) {
+  run_of(Build { ..build, rounds: build.rounds.first_items(max(moment - 1, 0) / 2) })
+}
+
+test "a stretch has what its samples added to each program" (
+  build: Build,
+  a: HalfSeconds,
+  b: HalfSeconds,
+) {
+  (run, from, to) = (run_of(build).0, min(a, b), max(a, b))
+  stretch = Stretch.between(500ms * from, 500ms * to, run.books.sampled_at) else return
+  look = Look { grouping: :programs, rows: Name.all.size, width: 100 }
+  var added = Map<(Text, Int), Int>(), expected = Map<(Text, Int), Int>()
+  add_figures(edit added, text(stopped_before(from, build).0, look))
+  add_figures(edit added, text(run, look, stretch))
+  later = if to >= 2 * build.rounds.size { run } else { stopped_before(to, build).0 }
+  add_figures(edit expected, text(later, look))
+  expect added == expected
+}
+
+test "a stretch's report marks every estimate, and adds up to the usage at exit" (
+  build: Build,
+  a: HalfSeconds,
+  b: HalfSeconds,
+  grouping: tracks.Grouping,
+  rows: Rows,
+  width: Narrow,
+) {
+  (run, shown) = run_of(build)
+  stretch = Stretch.between(500ms * min(a, b), 500ms * max(a, b), run.books.sampled_at) else return
+  look = Look { grouping, rows, width }
+  (report, whole) = (text(run, look, stretch), text(run, look))
+  expect report.starts_with("{whole.cut_text("\n\n").0}\nShowing ")
+
+  sums = section(report, "THE SUM").map(line => cells(line))
+  amounts = sums.map(row => figure(row[1]).hundredths)
+  total = sums.find_where(row => row[0] == "Reported at exit") else panic("it has a total")
+  expect amounts[..total].sum() == amounts[total]
+  expect (amounts[0] + amounts[2], amounts[1] + amounts[3]) == (seen_in(shown), estimated_in(run))
+  expect sums[..4].map(row => figure(row[1]).is_marked) == [false, true, false, true]
+  expect sums[4..] == section(whole, "THE SUM")[2..].map(line => cells(line))
+  if amounts[1] > 0 { expect sums[1][2].starts_with("~") }
+
+  expect marked_timeline_totals(report) == (amounts[0], amounts[1])
+  expect marked_program_totals(report) == (amounts[0], amounts[1])
 }
