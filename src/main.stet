@@ -12,6 +12,7 @@ import ./relay
 import ./report
 import ./run_file
 import ./runner { Run }
+import ./stretch { Stretch }
 import ./timeline
 import ./tracks
 
@@ -29,20 +30,25 @@ data Options {
   // whether to wait for processes that outlive the command (leave by default)
   orphans: runner.Orphans?,
   timeline: tracks.Grouping = :programs,  // what the timeline has a row for
-  rows: Rows = 25,                        // the most rows to show in each part of the report
-  width: timeline.Width?,                 // the timeline's width, if not the terminal's
-  out: cli.File?,                         // where to save the report, in place of printing it
-  save: cli.File?,                        // where to keep the run
-  load: cli.File?,                        // a saved run to report on, in place of a command
+  rows: Rows = 25,  // the most rows to show in each part of the report
+  width: timeline.Width?,  // the timeline's width, if not the terminal's
+  out: cli.File?,  // where to save the report, in place of printing it
+  save: cli.File?,  // where to keep the run
+  load: cli.File?,  // a saved run to report on, in place of a command
+  from: Offset?,  // with --load, where to begin, counted from the run's start
+  to: Offset?,  // with --load, where to stop
 }
   where if load is not none { save is none and every is none and orphans is none },
-    "--load doesn't go with --save, --every or --orphans"
+    "--load doesn't go with --save, --every or --orphans",
+    load is not none or (from is none and to is none), "--from and --to need --load",
+    if to is some(end) { (from else 0s) < end }, "the stretch has to begin before --to"
 
 // Runs a command, or loads a saved run, and reports where its processor time went.
 data CommandLine { options: Options, command: cli.Setting, arguments: cli.Rest }
   where options.load is none, "--load takes the place of a command"
 
 type Rows = Int where it >= 1
+type Offset = Duration where it >= 0s, "can't be negative"
 type Pace = Duration where it > 0s, "has to be more than zero"
 
 Options is cli.Cli {
@@ -51,7 +57,9 @@ Options is cli.Cli {
   timeline as "--timeline",
   out as "-o --out FILE",
   save as "--save FILE",
-  load as "--load FILE"
+  load as "--load FILE",
+  from as "--from TIME",
+  to as "--to TIME"
 }
 
 CommandLine is cli.Cli { command as "COMMAND", arguments as "ARGUMENT" }
@@ -161,7 +169,16 @@ fn report_saved(path: Path, options: Options) -> u8 {
 
   loaded = run_file.load(path) catch e { return io.report(own_failure, "accountant: {e}") }
   run = loaded else return io.report(own_failure, "accountant: {path}: not a saved run")
-  text = report.text(run, options.look())
+  var stretch: Stretch? = none
+  if options.from is not none or options.to is not none {
+    end = run.books.sampled_at
+    stretch = Stretch.between(options.from else 0s, options.to else end, end)
+    if stretch is none {
+      return refuse("the stretch has to begin before the run's end, at {end}")
+    }
+  }
+
+  text = report.text(run, options.look(), stretch)
   if options.out is some(out) {
     return if deliver(text, out.path()) { 0 } else { own_failure }
   }

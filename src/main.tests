@@ -63,3 +63,29 @@ test "options that don't go with --load give 2, and nothing is written" with sce
     expect_refused("--load build.run -o ./build.run")
   })
 }
+
+test "a stretch needs --load, and has to begin before its own end and the run's" with scenarios {
+  with_saved_run(() => {
+    expect_refused("-o out --from 0s make")
+    expect_refused("--save out --to 1s make")
+    expect_refused("-o out --from 0s")
+    for stretch in [
+      "--to 0s", "--from 2s --to 2s", "--from 2s --to 1s", "--from 1h", "--from=-1s",
+    ] {
+      expect_refused("--load build.run -o out {stretch}")
+    }
+
+    expect_refused("--load missing --from 2s --to 1s")
+  })
+}
+
+fn second_line(stretch: Str) -> Text { run_command("--load build.run {stretch}").stdout.lines()[1] }
+
+test "either end of a stretch may be left out, and it never goes past the run's" with scenarios {
+  with_saved_run(() => {
+    expect second_line("") == ""
+    expect second_line("--from 0s") == "Showing 0.00s to 3.46s."
+    expect second_line("--to 1500ms") == "Showing 0.00s to 1.50s."
+    expect second_line("--from 2s --to 1h") == "Showing 2.00s to 3.46s."
+  })
+}

@@ -22,6 +22,25 @@ expect_exit 0 "$PROGRAM" --load build.run --width 80 -o loaded.txt
 [ ! -s out ]
 cmp live.txt loaded.txt
 
+expect_exit 0 "$PROGRAM" --load build.run --from 2s --to 1h -o late.txt
+[ ! -s out ]
+cat > expected <<'END'
+The command exited with 3
+Showing 2.00s to
+TIMELINE
+gen.pl spent
+Seen in samples
+Estimated
+Seen at other times
+Estimated at other times
+Unexplained
+Reported at exit
+END
+grep -oE "early\.pl|orphan|60m00|^($(paste -sd '|' expected))" late.txt | diff expected -
+
+expect_exit 2 "$PROGRAM" --load build.run --from 1h
+[ ! -s out ]
+
 # A run may come from a pipe, and a report that's lost is a failure.
 cat build.run | "$PROGRAM" --load /dev/stdin --width 80 | cmp live.txt -
 expect_exit 125 sh -c '"$PROGRAM" --load build.run > /dev/full'
