@@ -27,12 +27,15 @@ pub fn by_program(entries: [Entry], rows: Int) -> List<Track> {
     .filter(at => not branches[at].members.is_empty())
     .sorted_by(at => -branches[at].work)
   shown = first_that_fit(branches, ranked, rows)
-  kept = shown.keys().sorted()
+  var below = List.filled(branches.size, List<Size>()), pending = List<Size>()
+  for at in reverse shown.keys().sorted() {
+    if branches[at].parent is some(parent) { below[parent].push(at) } else { pending.push(at) }
+  }
 
-  var tracks = List<Track>(), pending = kept.filter(at => branches[at].parent is none).reversed()
+  var tracks = List<Track>()
   while pending.pop() is some(next) {
     tracks.push(Track { label: label(branches[next]), members: branches[next].members })
-    pending.append(kept.filter(at => branches[at].parent == next).reversed())
+    pending.extend(below[next])
   }
 
   others = ranked.filter(at => not shown.has(at))
