@@ -18,6 +18,13 @@ pub data Program {
 
 pub fn Program.work(self) -> Int { @seen + @brief_children + @last_moments }
 
+spec fn has_own_work(program: Program, name: Str, entries: [Entry]) -> Bool {
+  program.name == name
+    and program.seen == roster.work_of(entries, name, :seen)
+    and program.brief_children == roster.work_of(entries, name, :brief_children)
+    and program.last_moments == roster.work_of(entries, name, :last_moments)
+}
+
 // The busiest program comes first.
 pub fn of(entries: [Entry]) -> List<Program> {
   // Each entry is counted once, and its estimate stays out of what was seen.
@@ -25,12 +32,18 @@ pub fn of(entries: [Entry]) -> List<Program> {
   claim result.sum(program => program.brief_children + program.last_moments)
     == entries.sum(entry => entry.stint.estimated)
 
+  // Each program has its own entries' work, as seen or as the right estimate.
+  claim every program in result { has_own_work(program, program.name, entries) }
+
   var programs = Map<Text, Program>()
   for at, entry in entries {
     invariant programs.values().sum(program => program.seen)
       == entries[..at].sum(done => done.stint.seen)
     invariant programs.values().sum(program => program.brief_children + program.last_moments)
       == entries[..at].sum(done => done.stint.estimated)
+    invariant every key: Text {
+      has_own_work(programs.get(key) else Program { name: key }, key, entries[..at])
+    }
 
     stint = entry.stint
     name = stint.program

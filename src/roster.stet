@@ -1,7 +1,7 @@
 // Lists who ran when. A process has an entry for each program that it ran, so a script that ends by
 // turning into another program keeps its own work.
 import ./ledger { Account }
-import ./stint { Stint }
+import ./stint { Kind, Stint }
 import ./stretch { Stretch }
 
 pub data Entry {
@@ -41,11 +41,46 @@ pub fn of(accounts: [Account]) -> List<Entry> {
 
 // The same entries, with only the stretch's work.
 pub fn within(entries: [Entry], stretch: Stretch) -> List<Entry> {
+  claim every name: Text, kind: Kind {
+    work_of(result, name, kind) == found_in(entries, stretch, name, kind)
+  }
+
   entries.map(entry => {
     stint = entry.stint.within(stretch)
     is_in_stretch = stretch.meets(stint.from, stint.until) or stint.work() > 0
     Entry { ..entry, stint, is_in_stretch }
   })
+}
+
+pub spec fn work_of(entries: [Entry], name: Str, kind: Kind) -> Int {
+  entries.sum(entry => if entry.stint.program == name { entry.stint.amount(kind) } else { 0 })
+}
+
+spec fn found_in(entries: [Entry], stretch: Stretch, name: Str, kind: Kind) -> Int {
+  entries.sum(entry => if entry.stint.program == name {
+    entry.stint.found_in(stretch, kind)
+  } else {
+    0
+  })
+}
+
+// Cutting a stretch in two loses none of a program's work, and repeats none. So nor do more cuts.
+pub proof fn halves_add_up(entries: [Entry], both: Stretch, cut: Duration, name: Text, kind: Kind) {
+  require both.from <= cut <= both.to
+
+  spec first = Stretch { from: both.from, to: cut, reaches_end: false }
+  spec second = Stretch { ..both, from: cut }
+  claim found_in(entries, first, name, kind) + found_in(entries, second, name, kind)
+    == found_in(entries, both, name, kind)
+}
+
+// The stretch that hasn't been cut has all of it, since no sample is taken before the run begins.
+pub proof fn whole_has_all(entries: [Entry], end: Duration, name: Text, kind: Kind) {
+  require every entry in entries {
+    every burst in entry.stint.bursts { burst.to >= 0s }
+  }
+
+  claim found_in(entries, Stretch.whole(end), name, kind) == work_of(entries, name, kind)
 }
 
 // How many of a process's stints had ended by then.

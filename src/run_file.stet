@@ -38,3 +38,7 @@ fn decode(contents: [u8]) -> Run? {
   run = try bytes.try_decode<Run>(body)
   if run.books.is_well_formed() { run } else { none }
 }
+
+pub proof fn loads_as_saved(run: Run) {
+  claim decode(encode(run)) == if run.books.is_well_formed() { some(run) } else { none }
+}

@@ -46,6 +46,9 @@ pub fn Stint.charge(edit self, burst: Burst) {
 
 // The same stint, with only the work that the stretch's samples found.
 pub fn Stint.within(self, stretch: Stretch) -> Stint {
+  claim result.program == @program
+  claim every kind: Kind { result.amount(kind) == @found_in(stretch, kind) }
+
   bursts = @bursts.filter(burst => stretch.has(burst.to))
   Stint {
     ..self,
@@ -54,4 +57,27 @@ pub fn Stint.within(self, stretch: Stretch) -> Stint {
     last_moments: bursts.sum(burst => burst.last_moments),
     bursts,
   }
+}
+
+// The three figures that a report gives for a program.
+pub type Kind = seen | brief_children | last_moments
+
+pub spec fn Stint.amount(self, kind: Kind) -> Int {
+  match kind {
+    :seen => @seen
+    :brief_children => @estimated - @last_moments
+    :last_moments => @last_moments
+  }
+}
+
+spec fn Burst.amount(self, kind: Kind) -> Int {
+  match kind {
+    :seen => @seen
+    :brief_children => @estimated - @last_moments
+    :last_moments => @last_moments
+  }
+}
+
+pub spec fn Stint.found_in(self, stretch: Stretch, kind: Kind) -> Int {
+  @bursts.sum(burst => if stretch.has(burst.to) { burst.amount(kind) } else { 0 })
 }
