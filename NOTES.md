@@ -1,8 +1,9 @@
 # Notes
 
 ## Open questions
-- Should a `--to` that's exactly the run's end take in the last sample? That sample isn't before
-  `--to`, but no stretch may begin there, so leaving it out would break rule 10. It's taken in.
+- How should one of several processes that had the same number be chosen? Taking them all would break
+  rule 5, and taking one would be a guess. So `--under` refuses that number, even if `--from` and
+  `--to` leave just one of them.
 
 ## Rules that must always hold
 1. No second of work is counted twice as it rolls up through the generations, even when a child
@@ -21,6 +22,10 @@
 10. However I cut a run into stretches, each program's seen work and each of its two estimates add up
     exactly to the whole run's.
 11. A stretch's report still marks every estimate, and still adds up to the usage at exit.
+12. A report that's narrowed by `--under` still marks every estimate, and still adds up to the usage at
+    exit.
+13. Without `--under`, every report is as it was before that option, and runs saved earlier still load.
+14. The accountant leaves no file written but those that I name.
 
 ## Other rules
 - The sampling pace, the timeline's look and how to follow orphans each have a default and an option.
@@ -80,8 +85,8 @@
 - A signal that would have been passed on is dropped while the run is being saved.
 - `-o` names the file being saved or loaded if it leads there, by any spelling or link.
 - Without `--width`, a loaded report is as wide as standard error's terminal, as a live one is.
-- A run ends at its last sample. Times are compared exactly and printed rounded down, so a `--to` that's
-  copied from the first line usually stops just short of the last samples.
+- A run ends at its last sample, which a `--to` exactly there takes in. Times are compared exactly and
+  printed rounded down, so a `--to` that's copied from the first line usually stops just short of it.
 - A process ran a program in a stretch if the timeline has it alive as that program at any time there:
   from its start, or the last sample before its exec, until it was last seen running or first seen
   to have exited. It's "glimpsed" if just one sample of the whole run saw it.
@@ -90,3 +95,9 @@
 - Work that a stretch's first sample found is all in the totals. It's drawn at the rate that it has in
   the whole run's timeline, so the picture leaves off what falls before the stretch.
 - An axis with no room for a round time is marked with the stretch's start.
+- A process that was first seen as an orphan is below no other, not even the command. If `--under`
+  chooses it, it's still marked "(orphan)".
+- `--under` goes by the whole run, so a stretch changes neither who is below the process nor the program
+  that it's named by. If none of them ran in the stretch, the report just has its opening lines and THE SUM.
+- With both `--under` and a stretch, "other processes" are the rest of the stretch, and "other times"
+  still have every process's work.
