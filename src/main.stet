@@ -16,14 +16,31 @@ import ./stretch { Stretch }
 import ./timeline
 import ./tracks
 
-// The limits can't name the options' files (see package.stet), so this says all that's written.
+// The limits can't name the options' files (see package.stet), so these claims do. There are three
+// ways to write a file, and each is only given the path that follows -o or --save.
 claim never uses files except [
   files.read,
   Exec.spawn,
-  deliver,
-  run_file.check_can_save,
-  run_file.save,
+  io.save_or_print,
+  io.save_with,
+  io.save_private,
 ]
+
+claim before io.save_or_print(out) {
+  if out is some(path) { was_named(path) }
+}
+
+claim before io.save_with(path) { was_named(path) }
+claim before io.save_private(path) { was_named(path) }
+
+spec fn was_named(path: Path) -> Bool {
+  (any cli.read<CommandLine> returned line { line.options.names_to_write(path) })
+    or any cli.read<Options> returned options { options.names_to_write(path) }
+}
+
+spec fn Options.names_to_write(self, path: Path) -> Bool {
+  (@out is some(out) and out.path() == path) or (@save is some(file) and file.path() == path)
+}
 
 data Options {
   every: Pace?,  // how often to sample (50ms by default)
