@@ -83,6 +83,7 @@
 - `--save` also refuses, before the command runs, a FILE that's a folder, a pipe or a device other
   than /dev/null, or that the user may not write. A link is followed, and stays a link.
 - A signal that would have been passed on is dropped while the run is being saved.
+- SIGINT, SIGQUIT, SIGTERM or SIGHUP gives a report that's being saved to a file up to 5s to finish.
 - `-o` names the file being saved or loaded if it leads there, by any spelling or link.
 - Without `--width`, a loaded report is as wide as standard error's terminal, as a live one is.
 - A run ends at its last sample, which a `--to` exactly there takes in. Times are compared exactly and

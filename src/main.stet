@@ -98,15 +98,25 @@ fn Options.look(self) -> report.Look {
   report.Look { grouping: @timeline, rows: @rows, width: @width else terminal_width() }
 }
 
+// A file is saved by way of a hidden draft, so a request to stop waits until that has gone. A pipe
+// or a device has no draft, and might keep it waiting.
+fn leaving_no_draft(path: Path, save: fn() fails io.Error) {
+  found = io.stat(path) catch _ { none }
+  if found is some(target) and target.kind is not :file { return save() }
+
+  (_, received) = sockets.until_signal([:int, :quit, :term, :hup], 5s, () => as_cleanup(save))
+  if received is some(signal) { Signals.exit_with_signal(signal) }
+}
+
 // Standard output belongs to the command. A report may have taken an hour to make, so if it can't
 // be saved, it's printed instead, and this returns false.
 fn deliver(text: Str, out: Path?) -> Bool {
-  if out is none {
+  path = out else {
     io.print_error("\n{text.trim_end()}")
     return true
   }
 
-  io.save_or_print(out, add => add(text)) catch e {
+  leaving_no_draft(path, () => io.save_or_print(path, add => add(text))) catch e {
     io.print_error("\n{text}\naccountant: the report wasn't saved: {e}")
     return false
   }
@@ -144,7 +154,7 @@ fn report_live(command: cli.Setting, arguments: [Text], options: Options) -> u8 
       return refuse("-o names the file that's being saved")
     }
 
-    run_file.check_can_save(file.path()) catch e {
+    leaving_no_draft(file.path(), () => run_file.check_can_save(file.path())) catch e {
       return io.report(own_failure, "accountant: the run can't be saved: {e}")
     }
   }

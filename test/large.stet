@@ -1,6 +1,8 @@
-// A run of 100,000 processes loads in seconds, whatever the options.
+// A run of 100,000 processes loads in seconds, whatever the options, and stopping it leaves no
+// draft.
 import exec
 import io
+import tasks
 import /src/ledger { Ledger, Sample, Sighting }
 import /src/rollup { Times }
 import /src/run_file
@@ -37,6 +39,18 @@ fn large_run() -> Run {
   Run { ending: :exited(0), books, command_usage: 0s }
 }
 
+// Only a long report takes long enough to save that a signal can come in the middle.
+fn files_after_stopping(program: Setting) -> List<Text> {
+  io.make_folders("stopped")
+  words = "--load large.run --timeline processes --rows 100000 -o stopped/report".words()
+  :started(child) =
+    exec.start(exec.any_program(program, words.map(word => "{word}"))) else panic("it was just run")
+  while io.list_names("stopped").is_empty() and not Exec.has_ended(child) { _ = tasks.sleep(1ms) }
+  _ = Exec.signal(child, :term, false)
+  _ = exec.wait_for_end(child)
+  io.list_names("stopped")
+}
+
 fn main() -> u8 {
   program = Env.get("PROGRAM") else panic("stet test names the program")
   run_file.save("large.run", large_run())
@@ -48,6 +62,12 @@ fn main() -> u8 {
       Log.line("it wasn't loaded in time with {options}")
       return 1
     }
+  }
+
+  left = files_after_stopping(program)
+  if left != ["report"] {
+    Log.line("being stopped in the middle of a save left {left.join(" ")}")
+    return 1
   }
 
   0

@@ -34,3 +34,7 @@ no_room='ulimit -f 0; exec "$PROGRAM" "$@" 2> /dev/null'
 expect_files 125 run sh -c "$no_room" sh -o report --save other true
 expect_files 125 run sh -c "$no_room" sh --load run -o report
 cmp before place/run
+
+# A pipe has no draft, so a request to stop doesn't wait for its reader.
+mkfifo pipe
+expect_exit 124 timeout -k 3 1 "$PROGRAM" --load before -o pipe
