@@ -9,7 +9,11 @@ pub data Entry {
   id: Size,
   // The entry that started it, which comes earlier. That's the process's previous one, if any.
   parent: Size?,
+  // The id of its process's account.
+  account: Size,
   pid: Int,
+  // Its process was first seen with no parent in the build, and isn't the command.
+  is_orphan: Bool,
   // Its process was seen in just one sample.
   is_glimpsed: Bool,
   stint: Stint,
@@ -50,6 +54,22 @@ pub fn within(entries: [Entry], stretch: Stretch) -> List<Entry> {
     is_in_stretch = stretch.meets(stint.from, stint.until) or stint.work() > 0
     Entry { ..entry, stint, is_in_stretch }
   })
+}
+
+// Just the entries of some accounts, as a list of their own. A parent that's left out is forgotten.
+pub fn only(entries: [Entry], members: [Bool]) -> List<Entry> {
+  var kept = List<Entry>(), new_ids = List<Size?>()
+  for entry in entries {
+    if members[entry.account] {
+      new_ids.push(kept.size)
+      parent = if entry.parent is some(id) { new_ids[id] } else { none }
+      kept.push(Entry { ..entry, id: kept.size, parent })
+    } else {
+      new_ids.push(none)
+    }
+  }
+
+  kept
 }
 
 pub spec fn work_of(entries: [Entry], name: Str, kind: Kind) -> Int {
@@ -99,7 +119,9 @@ fn entries_of(account: Account, first_id: Size, parent: Size?) -> List<Entry> {
     entries.push(Entry {
       id: first_id + at,
       parent: if at == 0 { parent } else { Size(first_id + at - 1) },
+      account: account.id,
       pid: account.latest.pid,
+      is_orphan: account.parent is none and account.id > 0,
       is_glimpsed: stints.size == 1 and stint.samples == 1,
       stint,
     })

@@ -66,6 +66,21 @@ test "a child is below the program that its parent was running when it started" 
     == [(0, "gen.sh", none), (1, "cc", 0), (2, "sed", 0), (3, "cc1", 1)]
 }
 
+test "a process's own list has every program that it ran, and the children of each" {
+  make = Sighting { pid: 4, parent_pid: 1, program: "make" }
+  other = Sighting { pid: 8, parent_pid: 4, program: "ld" }
+  script = Sighting { ..running("gen.sh", 1), parent_pid: 4 }
+  early = Sighting { pid: 6, parent_pid: 5, program: "sed", started: 500ms }
+  late = Sighting { pid: 7, parent_pid: 5, program: "cc1", started: 1500ms }
+  var books = Ledger.new()
+  books.record(Sample { at: 1s, newcomers: [make, script, other, early] })
+  books.record(Sample { at: 2s, known: [make, running("cc", 1), none, none], newcomers: [late] })
+
+  entries = only(of(books.accounts()), [false, true, false, true, true])
+  expect entries.map(entry => (entry.id, entry.stint.program, entry.parent))
+    == [(0, "gen.sh", none), (1, "cc", 0), (2, "sed", 0), (3, "cc1", 1)]
+}
+
 test "a stretch has the samples from its start up to its end, and the programs that ran then" {
   entries = entries_for([running("gen.sh", 1, 30), running("gen.sh", 3, 70), running("cc", 50, 70)])
   expect listed(entries, 0s, 1s) == [("gen.sh", 0, 0)]

@@ -66,7 +66,7 @@ fn grow_branches(entries: [Entry]) -> List<Branch> {
   for entry in entries {
     program = entry.stint.program
     parent = entry.parent.map(id => branch_of[id])
-    is_orphan = parent is none and entry.id > 0
+    is_orphan = parent is none and entry.is_orphan
     at: Size = same_program_above(branches, parent, program)
       else places.get_or_insert((parent, is_orphan, program), branches.size)
     if at == branches.size {

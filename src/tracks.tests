@@ -1,16 +1,21 @@
-import ./ledger { Ledger, Sample, Sighting }
+import ./family
+import ./ledger { Account, Ledger, Sample, Sighting }
 import ./rollup { Ticks, Times }
 import ./stint { Stint }
 
 // Each process is its program, its parent's number and its times. They're numbered from 10.
-fn entries_with(processes: [(Text, Int, Times)]) -> List<Entry> {
+fn accounts_with(processes: [(Text, Int, Times)]) -> List<Account> {
   var books = Ledger.new(), newcomers = List<Sighting>()
   for at, (program, parent_pid, times) in processes {
     newcomers.push(Sighting { pid: 10 + at, parent_pid, program, times })
   }
 
   books.record(Sample { at: 1s, newcomers })
-  roster.of(books.accounts())
+  books.accounts()
+}
+
+fn entries_with(processes: [(Text, Int, Times)]) -> List<Entry> {
+  roster.of(accounts_with(processes))
 }
 
 // The same, where all of the work was seen.
@@ -39,6 +44,25 @@ expect labels(by_program(build(), 9))
 expect labels(by_program(build(), 3)) == ["make ×2", "  gcc ×2", "    cc1 ×2", "(2 others)"]
 
 expect labels(by_process(build(), 3)) == ["15 cc1", "16 cc1", "17 make", "(5 others)"]
+
+fn labels_under(pid: Int) -> List<Text> {
+  accounts = accounts_with([
+    ("make", 1, Times {}),
+    ("sh", 10, Times {}),
+    ("make", 11, Times {}),
+    ("cc", 10, Times {}),
+    ("server", 1, Times {}),
+    ("cc", 14, Times {}),
+  ])
+
+  labels(by_program(roster.only(roster.of(accounts), family.of(accounts, pid).members), 9))
+}
+
+// A chosen process is unindented, and only an orphan if it always was. Nobody joins a row above it.
+expect labels_under(10) == ["make ×2", "  sh", "  cc"]
+expect labels_under(11) == ["sh", "  make"]
+expect labels_under(14) == ["server (orphan)", "  cc"]
+expect labels_under(15) == ["cc"]
 
 test "every process is on exactly one track" (processes: List<(u8, u8, u8)>, rows: u8) {
   entries = entries_of(
