@@ -8,6 +8,7 @@ import io
 import sockets
 import system
 import unix
+import ./family { Family }
 import ./relay
 import ./report
 import ./run_file
@@ -54,10 +55,13 @@ data Options {
   load: cli.File?,  // a saved run to report on, in place of a command
   from: Offset?,  // with --load, where to begin, counted from the run's start
   to: Offset?,  // with --load, where to stop
+  // This is text, so that whatever was typed can be named if it's refused.
+  under: Text?,  // with --load, the process to show, with all that it started
 }
   where if load is not none { save is none and every is none and orphans is none },
     "--load doesn't go with --save, --every or --orphans",
     load is not none or (from is none and to is none), "--from and --to need --load",
+    load is not none or under is none, "--under needs --load",
     if to is some(end) { (from else 0s) < end }, "the stretch has to begin before --to"
 
 // Runs a command, or loads a saved run, and reports where its processor time went.
@@ -76,7 +80,8 @@ Options is cli.Cli {
   save as "--save FILE",
   load as "--load FILE",
   from as "--from TIME",
-  to as "--to TIME"
+  to as "--to TIME",
+  under as "--under NUMBER"
 }
 
 CommandLine is cli.Cli { command as "COMMAND", arguments as "ARGUMENT" }
@@ -205,7 +210,19 @@ fn report_saved(path: Path, options: Options) -> u8 {
     }
   }
 
-  text = report.text(run, options.look(), stretch)
+  var under: Family? = none
+  if options.under is some(number) {
+    pid = number.to_int() else return refuse("--under {number} isn't a process number")
+    under = family.of(run.books.accounts(), pid) catch e {
+      if e.holders == 0 {
+        return refuse("no process of the run was seen with the number {number}")
+      }
+
+      return refuse("the number {number} was reused, by {e.holders} different processes of the run")
+    }
+  }
+
+  text = report.text(run, options.look(), stretch, under)
   if options.out is some(out) {
     return if deliver(text, out.path()) { 0 } else { own_failure }
   }

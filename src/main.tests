@@ -1,5 +1,8 @@
 // These load saved runs on a simulated machine. The scripts in test/ run real commands.
-import server/scenarios { CommandResult, read_file, read_file_bytes, run_command, write_file }
+import server/scenarios {
+  CommandResult, main_host, read_file, read_file_bytes, run_command, write_file,
+}
+import ./ledger { Ledger, Sample, Sighting }
 
 // This was saved by the first release that could, and later ones have to go on loading it.
 const saved_run: [u8] = embed "../test/samples/build.run"
@@ -87,5 +90,73 @@ test "either end of a stretch may be left out, and it never goes past the run's"
     expect second_line("--from 0s") == "Showing 0.00s to 3.46s."
     expect second_line("--to 1500ms") == "Showing 0.00s to 1.50s."
     expect second_line("--from 2s --to 1h") == "Showing 2.00s to 3.46s."
+  })
+}
+
+test "--under narrows a run that an earlier release saved, and so does a stretch" with scenarios {
+  with_saved_run(() => {
+    expect second_line("--under 23302") == "Showing 23302 gen.pl and all below it."
+    report = run_command("--load build.run --under 23302 --from 2s").stdout
+    expect report.lines()[1..3]
+      == ["Showing 2.00s to 3.46s.", "Showing 23302 gen.pl and all below it."]
+    expect report.ends_with("""
+      THE SUM
+      Seen in samples                0.04s    6%
+      Estimated                     ~0.58s  ~94%
+      Seen in other processes        0.00s
+      Estimated in other processes  ~0.03s
+      Seen at other times            0.29s
+      Estimated at other times      ~0.01s
+      Unexplained                    0.01s
+      Reported at exit               0.96s
+
+      """)
+  })
+}
+
+fn expect_refused_for(why: Str, arguments: Str) {
+  expect_refused(arguments)
+  expect run_command(arguments).stderr == "accountant: {why} (see --help)\n"
+}
+
+test "--under needs --load, and a number that a process had" with scenarios {
+  with_saved_run(() => {
+    expect_refused_for("--under needs --load", "--under 1 echo built")
+    expect_refused_for("--under needs --load", "--under 1 -o out")
+    for number in ["99999999", "2330", "0", "-1"] {
+      expect_refused_for(
+        "no process of the run was seen with the number {number}",
+        "--load build.run -o out --under {number}",
+      )
+    }
+
+    for word in ["gen.pl", "99999999999999999999"] {
+      expect_refused_for(
+        "--under {word} isn't a process number",
+        "--load build.run -o out --under {word}",
+      )
+    }
+  })
+}
+
+test "--under refuses a reused number, even in a stretch that has one holder" with scenarios {
+  (make, child) = (Sighting { pid: 5, parent_pid: 1 }, Sighting { pid: 6, parent_pid: 5 })
+  var books = Ledger.new()
+  books.record(Sample { at: 1s, newcomers: [make, child] })
+  books.record(Sample {
+    at: 3s,
+    known: [make, none],
+    newcomers: [Sighting { ..child, started: 2s }],
+  })
+
+  with_saved_run(() => {
+    main_host().run_function(() => {
+      run_file.save("reused.run", Run { ending: :exited(0), books, command_usage: 0s })
+    })
+
+    expect_refused_for(
+      "the number 6 was reused, by 2 different processes of the run",
+      "--load reused.run -o out --under 6 {each("", "--from 2s")}",
+    )
   })
 }

@@ -3,6 +3,7 @@ import printf
 import unicode
 import ./amounts { estimate, share, time }
 import ./balance
+import ./family { Family }
 import ./programs { Program }
 import ./rollup { tick }
 import ./roster
@@ -14,22 +15,31 @@ import ./tracks
 // `rows` is the most that each section lists one by one.
 pub data Look { grouping: tracks.Grouping, rows: Int, width: timeline.Width }
 
-pub fn text(run: Run, look: Look, stretch: Stretch? = none) -> Text {
+pub fn text(run: Run, look: Look, stretch: Stretch? = none, under: Family? = none) -> Text {
   var entries = roster.of(run.books.accounts())
   if stretch is some(chosen) { entries = roster.within(entries, chosen) }
-  busiest = programs.of(entries)
+  var busiest = programs.of(entries)
+
+  // These two have every process, even if the rest is narrowed to one family.
+  opening = heading(run) + warnings(busiest) + showing(stretch)
+  in_stretch = stretch.map(_ => work_in(entries))
+  if under is some(chosen) {
+    entries = roster.only(entries, chosen.members)
+    busiest = programs.of(entries)
+  }
+
   rows = match look.grouping {
     :programs => tracks.by_program(entries, look.rows)
     :processes => tracks.by_process(entries, look.rows)
   }
 
   sections = [
-    heading(run) + warnings(busiest) + showing(stretch),
+    opening + showing_family(under),
     timeline.draw(entries, rows, stretch else Stretch.whole(run.books.sampled_at), look.width),
     command_lines(rows),
     by_program(busiest.filter(program => program.processes > 0), look.rows),
     findings(busiest),
-    sum(run, stretch.map(_ => work_in(entries))),
+    sum(run, in_stretch, under.map(_ => work_in(entries))),
   ]
 
   sections.filter(section => not section.is_empty()).join("\n")
@@ -65,6 +75,11 @@ fn warnings(busiest: [Program]) -> Text {
 fn showing(stretch: Stretch?) -> Text {
   chosen = stretch else return ""
   "Showing {time(chosen.from)} to {time(chosen.to)}.\n"
+}
+
+fn showing_family(under: Family?) -> Text {
+  chosen = under else return ""
+  "Showing {chosen.pid} {printf.replace_control_chars(chosen.program)} and all below it.\n"
 }
 
 fn command_lines(rows: [tracks.Track]) -> Text {
@@ -146,18 +161,24 @@ fn work_in(entries: [roster.Entry]) -> Work {
   }
 }
 
-fn sum(run: Run, in_stretch: Work? = none) -> Text {
+fn sum(run: Run, in_stretch: Work? = none, in_family: Work? = none) -> Text {
   totals = balance.of(run.books, whole_ticks(run.command_usage + run.orphan_usage))
-  work = in_stretch else Work { seen: totals.seen, estimated: totals.estimated }
+  everyone = in_stretch else Work { seen: totals.seen, estimated: totals.estimated }
+  work = in_family else everyone
   whole = work.seen + work.estimated
   var rows: List<List<Text>> = [
     ["Seen in samples", time(work.seen), share(work.seen, 0s, whole)],
     ["Estimated", estimate(work.estimated), share(0s, work.estimated, whole)],
   ]
 
+  if in_family is not none {
+    rows.push(["Seen in other processes", time(everyone.seen - work.seen)])
+    rows.push(["Estimated in other processes", estimate(everyone.estimated - work.estimated)])
+  }
+
   if in_stretch is not none {
-    rows.push(["Seen at other times", time(totals.seen - work.seen)])
-    rows.push(["Estimated at other times", estimate(totals.estimated - work.estimated)])
+    rows.push(["Seen at other times", time(totals.seen - everyone.seen)])
+    rows.push(["Estimated at other times", estimate(totals.estimated - everyone.estimated)])
   }
 
   if not run.books.open.is_empty() {

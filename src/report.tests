@@ -2,7 +2,7 @@ import ./builds {
   Birth, Build, Change, Growth, Name, Narrow, Round, Rows, cells, estimated_in, figure, run_of,
   section, seen_in,
 }
-import ./ledger { Ledger, Sample, Sighting }
+import ./ledger { Account, Ledger, Sample, Sighting }
 import ./rollup { Ticks, Times }
 
 fn sighting(pid: Int, parent_pid: Int, own: Ticks, children: Ticks = 0) -> Sighting {
@@ -479,4 +479,188 @@ test "a stretch's report marks every estimate, and adds up to the usage at exit"
 
   expect marked_timeline_totals(report) == (amounts[0], amounts[1])
   expect marked_program_totals(report) == (amounts[0], amounts[1])
+}
+
+// A make runs one for a library, beside a busy pool and a script with brief children of its own.
+fn run_with_library() -> Run {
+  make = named("make", sighting(5, 1, 0, 20))
+  pool = ignoring(named("pool", sighting(6, 5, 900)))
+  library = named("make", sighting(7175, 5, 10))
+  var books = Ledger.new()
+  books.record(Sample {
+    at: 1s,
+    newcomers: [
+      make,
+      pool,
+      named("cut", sighting(7, 6, 0)),
+      named("gen.sh", sighting(8, 5, 0, 500)),
+    ],
+  })
+
+  books.record(Sample {
+    at: 2s,
+    known: [Sighting { ..make, times: Times { children: 1420 } }, none, none, none],
+    newcomers: [
+      Sighting { ..library, started: 1s },
+      Sighting { ..named("gen.sh", sighting(7176, 7175, 10, 30)), started: 1500ms },
+      Sighting { ..named("sed", sighting(7177, 7176, 0)), started: 1990ms },
+    ],
+  })
+
+  books.record(Sample {
+    at: 3s,
+    known: [Sighting { ..make, times: Times { children: 1475 } }, none, none, none],
+  })
+
+  books.record(Sample { at: 4s, known: [none] })
+  Run { ending: :exited(0), books, command_usage: 14760ms, trouble: "oh" }
+}
+
+fn text_under(pid: Int, run: Run, look: Look, stretch: Stretch? = none) -> Text {
+  text(run, look, stretch, family.of(run.books.accounts(), pid))
+}
+
+test "a family has its own rows, shares and findings, below the whole run's first lines" {
+  expect text_under(7175, run_with_library(), Look { grouping: :programs, rows: 9, width: 57 })
+    == """
+      The command exited with 0. In 4.00s, 4 samples saw 7 processes, at a cost of 0.00s.
+      Some readings were missed: oh
+      pool ignores SIGCHLD, so the work of its brief children is in no figure.
+      Showing 7175 make and all below it.
+
+      TIMELINE          |0s           |2s
+      make                     ▁▁▁▁▁▁▁                    0.10s
+        gen.sh                    ▁▂▂▂                    0.10s
+          (estimated)             ░▒▒▒                   ~0.30s
+          sed                        ·                    0.00s
+      · alive   ▁▄█ seen working   ░▒▓ estimated work below it   █ and ▓ are 1 processor
+
+      BY PROGRAM  Processes   Seen  Brief children  Children's last moments  Share
+      gen.sh              1  0.10s          ~0.30s                   ~0.00s   ~80%
+      make                1  0.10s          ~0.00s                   ~0.00s    20%
+      (1 other)           1  0.00s          ~0.00s                   ~0.00s     0%
+
+      gen.sh spent an estimated ~0.30s, ~60% of all the work, on children too brief to measure.
+        Samples glimpsed sed ×1.
+
+      THE SUM
+      Seen in samples                0.20s   40%
+      Estimated                     ~0.30s  ~60%
+      Seen in other processes        9.00s
+      Estimated in other processes  ~5.25s
+      Unexplained                    0.01s
+      Reported at exit              14.76s
+
+      """
+}
+
+test "a family that didn't run in the stretch only has the first lines and the sum" {
+  look = Look { grouping: each(:programs, :processes), rows: 9, width: 57 }
+  expect text_under(7176, run_with_library(), look, Stretch.between(0s, 1200ms, end: 4s)) == """
+    The command exited with 0. In 4.00s, 4 samples saw 7 processes, at a cost of 0.00s.
+    Some readings were missed: oh
+    pool ignores SIGCHLD, so the work of its brief children is in no figure.
+    Showing 0.00s to 1.20s.
+    Showing 7176 gen.sh and all below it.
+
+    THE SUM
+    Seen in samples                0.00s
+    Estimated                     ~0.00s
+    Seen in other processes        9.00s
+    Estimated in other processes  ~5.20s
+    Seen at other times            0.20s
+    Estimated at other times      ~0.35s
+    Unexplained                    0.01s
+    Reported at exit              14.76s
+
+    """
+}
+
+test "a chosen process isn't its own glimpsed child, and its name is safe to print" {
+  var books = Ledger.new()
+  books.record(Sample {
+    at: 1s,
+    newcomers: [named("a\n", sighting(5, 1, 0)), named("a\n", sighting(6, 5, 0, 50))],
+  })
+
+  run = Run { ending: :exited(0), books, command_usage: 0s }
+  report = text_under(6, run, Look { grouping: :programs, rows: 9, width: 57 })
+  expect report.lines()[1] == "Showing 6 a\u{fffd} and all below it."
+  expect report.contains(" spent ") and not report.contains("glimpsed")
+}
+
+// The slow way to find a family, which goes up from each process.
+fn is_under(pid: Int, account: Account, accounts: [Account]) -> Bool {
+  account.latest.pid == pid
+    or (account.parent is some(id) and is_under(pid, accounts[id], accounts))
+}
+
+fn family_work(pid: Int, run: Run) -> (Int, Int) {
+  accounts = run.books.accounts()
+  members = accounts.filter(account => is_under(pid, account, accounts))
+  (members.sum(account => account.seen()), members.sum(account => account.estimated))
+}
+
+test "a narrowed report has its family's work, marks every estimate, and adds up" (
+  build: Build,
+  choice: u8,
+  ends: (HalfSeconds, HalfSeconds)?,
+  grouping: tracks.Grouping,
+  rows: Rows,
+  width: Narrow,
+) {
+  run = run_of(build).0
+  accounts = run.books.accounts()
+  if accounts.is_empty() { return }
+  chosen = accounts[choice % accounts.size].latest
+  var stretch: Stretch? = none, work = family_work(chosen.pid, run)
+  if ends is some((a, b)) {
+    (from, to) = (min(a, b), max(a, b))
+    stretch = some(Stretch.between(500ms * from, 500ms * to, run.books.sampled_at) else return)
+    if to < 2 * build.rounds.size { work = family_work(chosen.pid, stopped_before(to, build).0) }
+    earlier = family_work(chosen.pid, stopped_before(from, build).0)
+    work = (work.0 - earlier.0, work.1 - earlier.1)
+  }
+
+  look = Look { grouping, rows, width }
+  (report, wider) = (text_under(chosen.pid, run, look, stretch), text(run, look, stretch))
+  expect report.starts_with(
+    "{wider.cut_text("\n\n").0}\nShowing {chosen.pid} {chosen.program} and all below it.\n\n"
+  )
+
+  expect marked_timeline_totals(report) == work
+  expect marked_program_totals(report) == work
+
+  sums = section(report, "THE SUM").map(line => cells(line))
+  wider_sums = section(wider, "THE SUM").map(line => cells(line))
+  amounts = sums.map(row => figure(row[1]).hundredths)
+  total = sums.find_where(row => row[0] == "Reported at exit") else panic("it has a total")
+  expect (amounts[0], amounts[1]) == work
+  expect amounts[..total].sum() == amounts[total]
+  expect amounts[0] + amounts[2] == figure(wider_sums[0][1]).hundredths
+  expect sums[..4].map(row => figure(row[1]).is_marked) == [false, true, false, true]
+  expect sums[2].size == 2 and sums[3].size == 2
+  expect sums[4..] == wider_sums[2..]
+  if amounts[1] > 0 { expect sums[1][2].starts_with("~") }
+}
+
+test "a narrowed report lists just its family's processes, and makes no orphans" (
+  build: Build,
+  choice: u8,
+) {
+  run = run_of(build).0
+  accounts = run.books.accounts()
+  if accounts.is_empty() { return }
+  chosen = accounts[choice % accounts.size]
+  pid = chosen.latest.pid
+  look = Look { grouping: :processes, rows: 999, width: 120 }
+  pids = accounts.filter(account => is_under(pid, account, accounts)).map(it => "{it.latest.pid}")
+  everyone = section(text(run, look), "COMMAND LINES").map(line => cells(line))
+  expect section(text_under(pid, run, look), "COMMAND LINES").map(line => cells(line))
+    == everyone.filter(row => pids.has(row[0].cut(' ').0))
+
+  lines = section(text_under(pid, run, Look { ..look, grouping: :programs }), "TIMELINE")
+  expect not lines[0].starts_with(" ")
+  expect lines[0].contains("(orphan)") == (chosen.parent is none and chosen.id > 0)
+  expect lines[1..lines.size - 1].all(line => line.starts_with(" ") and not line.contains("orphan"))
 }

@@ -54,7 +54,14 @@ fn files_after_stopping(program: Setting) -> List<Text> {
 fn main() -> u8 {
   program = Env.get("PROGRAM") else panic("stet test names the program")
   run_file.save("large.run", large_run())
-  for options in ["", "--from 10m --to 1h", "--rows 100000", "--timeline processes --rows 100000"] {
+  for options in [
+    "",
+    "--from 10m --to 1h",
+    "--rows 100000",
+    "--timeline processes --rows 100000",
+    "--under 2 --from 10m --rows 100000",
+    "--under 100001",
+  ] {
     words = "--load large.run {options}".words().map(word => "{word}")
     output =
       exec.run(exec.any_program(program, words + ["-o", "report"]), timeout: 15s).output_if_ok()

@@ -28,6 +28,8 @@ expect_files 1 'report run' "$PROGRAM" -o report --save run false
 cp place/run before
 expect_files 0 run "$PROGRAM" --load run
 expect_files 0 'report run' "$PROGRAM" --load run -o report
+expect_files 2 run "$PROGRAM" --load run -o report --under 99999999
+expect_files 2 run "$PROGRAM" -o report --save other --under 1 touch built
 
 # A write that fails leaves no draft.
 no_room='ulimit -f 0; exec "$PROGRAM" "$@" 2> /dev/null'

@@ -1,0 +1,67 @@
+#!/bin/sh
+# A real build is saved, and then narrowed to one process and all that it started.
+set -eu
+. "$(dirname "$0")/helpers"
+need_perl
+
+echo '1 until (times)[0] + (times)[1] >= $ARGV[0];' | tee other.pl > cc.pl
+cat > gen.pl <<'END'
+until ((times)[2] + (times)[3] >= $ARGV[0]) {
+  if (!fork) { $x++ for 1 .. 100000; exit 0 }
+  wait;
+}
+END
+
+printf '%s\n' 'echo $$ > build.pid' 'perl other.pl 0.3' 'sh lib.sh' 'echo built' > build.sh
+printf '%s\n' 'echo $$ > lib.pid' 'perl cc.pl 0.4' 'exec perl gen.pl 1.4' > lib.sh
+expect_exit 0 "$PROGRAM" --save build.run sh build.sh
+echo built | diff - out
+
+sum='Seen in samples|Estimated|Unexplained|Reported at exit'
+rest='(Seen|Estimated) (in other processes|at other times)'
+
+expect_exit 0 "$PROGRAM" --load build.run --width 100 --under "$(cat lib.pid)"
+cat > expected <<'END'
+The command exited with 0
+Showing
+gen.pl and all below it.
+TIMELINE
+  gen.pl
+  cc.pl
+gen.pl spent
+Seen in samples
+Estimated
+Seen in other processes
+Estimated in other processes
+Unexplained
+Reported at exit
+END
+starts='The command exited with 0|Showing|TIMELINE|  cc\.pl|  gen\.pl|gen\.pl spent'
+grep -oE "other\.pl|build\.sh|orphan|gen\.pl and all below it\.$|^($starts|$rest|$sum)" out |
+  diff expected -
+
+expect_exit 0 "$PROGRAM" --load build.run --width 100 --under "$(cat build.pid)" --from 0s --to 1h
+cat > expected <<'END'
+Showing 0.00s to
+build.sh and all below it.
+other.pl 1
+Seen in samples
+Estimated
+Seen in other processes 0.00s
+Estimated in other processes ~0.00s
+Seen at other times 0.00s
+Estimated at other times ~0.00s
+Unexplained
+Reported at exit
+END
+tr -s ' ' < out |
+  grep -oE "build\.sh and all below it\.$|^(Showing 0\.00s to|other\.pl 1|$rest .*|$sum)" |
+  diff expected -
+
+expect_exit 2 "$PROGRAM" --load build.run --under 99999999
+expect_line err 99999999
+[ ! -s out ]
+
+expect_exit 2 "$PROGRAM" --under 1 echo built
+expect_line err load
+[ ! -s out ]
