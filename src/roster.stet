@@ -58,6 +58,11 @@ pub fn within(entries: [Entry], stretch: Stretch) -> List<Entry> {
 
 // Just the entries of some accounts, as a list of their own. A parent that's left out is forgotten.
 pub fn only(entries: [Entry], members: [Bool]) -> List<Entry> {
+  // Each program has all of its members' work, as seen or as the right estimate, and nobody else's.
+  claim every name: Text, kind: Kind {
+    work_of(result, name, kind) == members_work(entries, members, name, kind)
+  }
+
   var kept = List<Entry>(), new_ids = List<Size?>()
   for entry in entries {
     if members[entry.account] {
@@ -74,6 +79,14 @@ pub fn only(entries: [Entry], members: [Bool]) -> List<Entry> {
 
 pub spec fn work_of(entries: [Entry], name: Str, kind: Kind) -> Int {
   entries.sum(entry => if entry.stint.program == name { entry.stint.amount(kind) } else { 0 })
+}
+
+spec fn members_work(entries: [Entry], members: [Bool], name: Str, kind: Kind) -> Int {
+  entries.sum(entry => if members.get(entry.account) == true and entry.stint.program == name {
+    entry.stint.amount(kind)
+  } else {
+    0
+  })
 }
 
 spec fn found_in(entries: [Entry], stretch: Stretch, name: Str, kind: Kind) -> Int {
