@@ -3,6 +3,7 @@
 //
 // Runs a command, and reports where its processor time went.
 import cli
+import exec
 import file_details
 import io
 import sockets
@@ -21,7 +22,8 @@ import ./tracks
 // ways to write a file, and each is only given the path that follows -o or --save.
 claim never uses files except [
   files.read,
-  Exec.spawn,
+  exec.start,
+  exec.run,
   io.save_or_print,
   io.save_with,
   io.save_private,
@@ -33,6 +35,14 @@ claim before io.save_or_print(out) {
 
 claim before io.save_with(path) { was_named(path) }
 claim before io.save_private(path) { was_named(path) }
+
+// Starting a child could create a file too, for one of its streams.
+claim before exec.start(_, options) { opens_no_file(options) }
+claim before exec.run(options: options) { opens_no_file(options) }
+
+spec fn opens_no_file(start: exec.Start) -> Bool {
+  start.input is not :file(..) and start.output is not :file(..) and start.error is not :file(..)
+}
 
 spec fn was_named(path: Path) -> Bool {
   (any cli.read<CommandLine> returned line { line.options.names_to_write(path) })
