@@ -63,6 +63,8 @@
 - A signal is passed on to the command a tenth of a second later, unless it got it too, as it does
   when it's sent to the process group. Repeats within about 0.2s may count as the same signal.
 - These aren't passed on: those that stop or continue a job, SIGCHLD, SIGPIPE, SIGXFSZ and SIGURG.
+- A soft limit on processor time applies to the build alone. The accountant raises its own to the hard
+  limit once the command has started. A SIGXCPU that someone sends it is passed on like any other.
 - SIGKILL, SIGABRT, the faults such as SIGSEGV, and a hard limit on processor time that the sampling
   uses up all kill the accountant. If it's killed, so is the command, and there's no report.
 - The command starts with no signal blocked and with SIGCHLD at its default, because Stet's runtime

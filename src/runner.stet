@@ -88,6 +88,15 @@ fn stet_variables() -> List<exec.Variable> {
   })
 }
 
+// A soft limit on processor time is meant for the build. If the sampling passed it, this program
+// would get SIGXCPU, and pass it on. Call this once the command has inherited the limit.
+fn lift_own_time_limit() {
+  :ok(soft, hard) = Process.resource_limit(:cpu) else panic("a process can read its own limits")
+  if soft != hard and ProcessControl.set_resource_limit(:cpu, hard, hard) is :failed(reason) {
+    Log.line("accountant: couldn't lift its own limit on processor time: {reason}")
+  }
+}
+
 // Waits for a child that has already exited.
 fn collect(child: exec.Child) -> (Ending, Duration) {
   :ok(user, kernel, _) = Exec.resource_usage(child) else panic("the child has exited")
@@ -143,6 +152,7 @@ pub fn run(program: Setting, arguments: [Text], pace: Duration, orphans: Orphans
     // A build that's interrupted still gets its report.
     sockets.receive_signals(relay.relayed, signals => {
       child = start(command) catch :not_runnable { start_by_shell(program, arguments) }
+      lift_own_time_limit()
       (_, is_interrupted) = tasks.race(
         () => runner.follow(child),
         () => pass_on_signals(
