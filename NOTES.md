@@ -59,6 +59,10 @@
   left after the command's, so that the printed rows add up.
 - A program is called out if its brief children did at least 5% of all the work, and at least 0.1s.
 - A sample is followed by a rest that's at least as long, and at least 1ms, whatever `--every` says.
+  But an orphan's exit may cut a longer rest to 0.1s.
+- An orphan that has exited is gone within 0.2s, plus the time that sampling takes. The extra sample that
+  this may need doesn't put off the regular one. An orphan that exits after the run's last sample stays
+  until the accountant has given its report and exited.
 - If a reading can't be taken, as at the limit on open files, the build goes on and the report says so.
 - A signal is passed on to the command a tenth of a second later, unless it got it too, as it does
   when it's sent to the process group. Repeats within about 0.2s may count as the same signal.

@@ -216,7 +216,7 @@ fn Runner.follow(edit self, command: exec.Child) {
     has_ended = Exec.has_ended(command)
     @sample()
     if has_ended { return }
-    _ = tasks.limit_waits(@time_to_next_sample(), () => Exec.wait_without_reaping(command))
+    _ = @rest(time => tasks.limit_waits(time, () => Exec.wait_without_reaping(command)) is :exited)
   }
 }
 
@@ -241,11 +241,33 @@ fn Runner.finish(edit self, command: exec.Child, signals: SignalQueue) -> Run {
 fn Runner.wait_for_orphans(edit self, signals: SignalQueue) {
   while not @books.open.is_empty() {
     // Closing the last accounts needn't wait for a slow pace.
-    is_running = @books.open.any(account => not account.latest.has_exited)
-    signal = signals.next(if is_running { @time_to_next_sample() } else { 1ms })
-    if signal is some(kind) and is_interruption(kind) { return }
+    if @books.open.all(account => account.latest.has_exited) {
+      @next_sample = Clock.monotonic() + 1ms
+    }
+
+    if @rest(time => signals.next(time) is some(kind) and is_interruption(kind)) { return }
     @sample()
   }
+}
+
+// An orphan that has exited still seems to the build to be running, until this program waits for
+// it. That has to be within 0.2s, whatever the pace.
+const orphan_check_interval = 100ms
+
+// Waits until a sample is due, or an orphan has exited and needs one. `wait` is given the longest
+// that it may take. If it returns true, so does this, at once.
+fn Runner.rest(self, wait: fn(Duration) -> Bool) -> Bool {
+  while not wait(min(@time_to_next_sample(), orphan_check_interval)) {
+    if @time_to_next_sample() == 0s or not @exited_orphans().is_empty() { return false }
+  }
+
+  true
+}
+
+// If they can't be listed now, they're still there next time.
+fn Runner.exited_orphans(self) -> List<Int> {
+  :ok(pids) = Exec.unreaped() else return []
+  pids.filter(pid => not @strangers.has(pid))
 }
 
 fn Runner.record(edit self) {
@@ -256,16 +278,17 @@ fn Runner.record(edit self) {
 // can't be done now, it's still there next time.
 fn Runner.sample(edit self) {
   began = Clock.monotonic()
-  exited: List<Int> = if Exec.unreaped() is :ok(pids) { pids } else { [] }
+  exited = @exited_orphans()
   @record()
   for pid in exited {
-    if not @strangers.has(pid) and Exec.take_adopted(pid) is :ok(orphan) {
-      @orphan_usage += collect(orphan).1
-    }
+    if Exec.take_adopted(pid) is :ok(orphan) { @orphan_usage += collect(orphan).1 }
   }
 
+  // An extra sample doesn't put off the regular one.
+  due = if began < @next_sample { @next_sample } else { began + @pace }
+
   // A slow sample is followed by as long a rest, so that sampling never takes over a processor.
-  @next_sample = began + max(@pace, (Clock.monotonic() - began) * 2)
+  @next_sample = max(due, began + (Clock.monotonic() - began) * 2)
 }
 
 // A wait for a signal counts whole milliseconds, and would return at once if given less.

@@ -21,6 +21,10 @@ expect_exit 0 timeout 10 sh -c 'sleep 20 & echo $! > stranger; exec "$0" --orpha
 kill "$(cat stranger)"
 expect_line err 'saw 1 process,'
 
+# Nor does its exit bring extra samples, as an orphan's does.
+expect_exit 0 sh -c 'sleep 0.2 & exec "$0" --every 1h sleep 1' "$PROGRAM"
+expect_line err ' 3 samples saw 1 process,'
+
 # There are more orphans than files to watch them with. Those that are left out are still collected.
 (
   ulimit -n 40
