@@ -67,3 +67,15 @@ printf '%s\n' 'sleep 0.2' 'exec perl cc.pl 1.2 parser.c' > wrap.sh
 expect_exit 0 "$PROGRAM" --every 500ms --timeline processes sh wrap.sh
 [ ! -s out ]
 expect_line err '^[0-9]+ cc\.pl +perl cc\.pl 1\.2 parser\.c$'
+
+# A script is named though it comes late in a long command line, which is shown without its middle.
+cat > build.sh <<'END'
+folders=$(for i in $(seq 60); do echo -I/project/third-party/vendor/module$i/lib/perl5; done)
+perl $folders gen.pl 0.4 all-tables
+echo built
+END
+expect_exit 0 "$PROGRAM" --timeline processes --rows 1 sh build.sh
+echo built | diff - out
+expect_line err '^gen\.pl spent'
+expect_line err 'r/module20/lib/perl5 -I/project/third-party/v … I/project/third-party/vendor/module41/lib/per'
+expect_line err 'gen\.pl 0\.4 all-tables$'
