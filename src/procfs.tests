@@ -1,4 +1,6 @@
 import system { FakeDisk }
+import ./ledger { Sighting }
+import ./sampler { Sampler }
 
 // An open file on this disk outlives its name, as a stat file outlives its process's number.
 with Fs, Disk, FileInfo, FileControl = FakeDisk.new()
@@ -62,4 +64,69 @@ test "the children of every thread are listed, though one of the threads has jus
     expect Procfs.children(7, false) == :ok([20, 21])
     expect Procfs.children(6, each(true, false)) == :ok([])
   }
+}
+
+// What a sample makes of a process with these arguments.
+fn sighting_of(name: Str, words: [List<u8>]) -> Sighting {
+  io.make_folders("/proc/1/task/1")
+  io.save("/proc/1/task/1/children", "7 ")
+  put_process(7, name)
+  io.save("/proc/7/cmdline", words.flat_map(word => word + [0]))
+  for _ in 0..2 { Process.read_clock.answer_next(0) }
+  with Procfs = Kernel { max_watched: 9 } {
+    var sampler = Sampler.new(1, [])
+    (sampler.sample() else panic("no read fails")).newcomers[0]
+  }
+}
+
+type Folders = Int where 0 <= it <= 3000
+
+test "a script is named from its whole command line, however long" (folders: Folders, extra: u8) {
+  line = "perl -I/{"x".repeat(extra)}{" -I/usr/lib".repeat(folders)} tools/gen.pl all"
+  expect sighting_of("perl", line.words().map(word => copy word.bytes)).program == "gen.pl"
+}
+
+// A character of each size, and a byte that's part of none.
+table Piece | shown: Str {
+  one       | "a"
+  two       | "é"
+  three     | "€"
+  four      | "𝄞"
+  gap       | " "
+  stray     | "\u{fffd}"
+}
+
+fn Piece.raw(self) -> List<u8> {
+  if self is :stray { [0x80] } else { copy @shown.bytes }
+}
+
+fn expect_shown_by_the_rule(pieces: [Piece]) {
+  line = pieces.flat_map(piece => piece.raw())
+  var whole = "", first = "", last = "", at = 0
+  for piece in pieces {
+    whole.add(piece.shown)
+    if at >= line.size - 1000 { last.add(piece.shown) }
+    at += piece.raw().size
+    if at <= 1000 { first.add(piece.shown) }
+  }
+
+  expect sighting_of("cc", line.split(' ').map(word => copy word)).command_line
+    == if line.size > 2048 { "{first} … {last}" } else { whole }
+}
+
+type Repeats = Int where 0 <= it <= 1500
+type Pattern = List<Piece> where it.size <= 7
+
+test "a command line is whole, or has just the characters of its first and last 1,000 bytes" (
+  start: Pattern,
+  middle: Pattern,
+  repeats: Repeats,
+  end: Pattern,
+) {
+  expect_shown_by_the_rule(start + List.filled(repeats, middle).flat_map(part => copy part) + end)
+}
+
+test "a command line is only shortened above 2,048 bytes, and may just fill a read" {
+  size = each(2047, 2048, 2049, 4095, 4096, 4097, 70_000)
+  expect_shown_by_the_rule(List.filled(size - 2, Piece.one) + [:two])
 }
