@@ -48,6 +48,8 @@
   the process is counted under both. One that only changes its name is listed under the last.
 - A process is listed with the command line of the program that its row names, as it was last seen.
   One that's only caught in the middle of an exec may have none.
+- A command line's size is that of its own bytes, with a space between arguments, before any that aren't
+  UTF-8 are replaced. A saved run only keeps the two ends of a long one.
 - A child that's only glimpsed just after its fork has its parent's name. A long option of an
   interpreter that naming.stet doesn't list is taken to have no value in the next word.
 - On the timeline, a process joins the row of an ancestor that runs the same program, and a program

@@ -210,10 +210,10 @@ pub FakeKernel is Procfs {
     :ok(pids)
   }
 
-  fn arguments(edit self, pid: Int) -> List<Text> fails Unreadable {
+  fn arguments(edit self, pid: Int) -> List<List<u8>> fails Unreadable {
     @begin_read()
     at = @holder(pid) else return []
-    [@name_of(at)]
+    [@name_of(at).into_bytes()]
   }
 
   fn since_boot(self) -> Duration { 0s }

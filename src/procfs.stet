@@ -20,7 +20,7 @@ pub port Procfs {
   // These two go by the number, so they may describe a stranger. The list of children may also
   // leave some out while others are exiting. Both are empty if no process has the number.
   children(pid: Int, has_threads: Bool) within forever -> ok(List<Int>) | failed(Unreadable)
-  arguments(pid: Int) -> List<Text> fails Unreadable
+  arguments(pid: Int) -> List<List<u8>> fails Unreadable
 
   // The clock that processes' start times are on.
   since_boot() -> Duration
@@ -41,8 +41,8 @@ pub fn Kernel.new() -> Kernel {
   Kernel { max_watched: limit - in_use.size - spare_descriptors }
 }
 
-// A stat line has 52 numbers and a short name. A linker's arguments can run to megabytes, and the
-// first of them are enough to recognize it by.
+// This is enough for a stat line, which has 52 numbers and a short name, and for most command
+// lines.
 const read_size = 2048
 
 const no_such_process = "ESRCH"
@@ -61,8 +61,23 @@ fn unless_gone<T: Owned>(call: fn() -> T fails io.Error) -> T? {
 
 fn first_bytes(file: io.File) -> List<u8> {
   var buffer: [u8; read_size] = [0; read_size]
+  size = read_start(file, edit buffer)
+  copy buffer[..size]
+}
+
+// If a command line were read in pieces, an exit between two of them would pass for its end.
+fn all_bytes(file: io.File) -> List<u8> {
+  var buffer = List.filled(read_size, u8(0))
+  loop {
+    size = read_start(file, edit buffer)
+    if size < buffer.size { return copy buffer[..size] }
+    buffer.grow_to(size * 8, 0)
+  }
+}
+
+fn read_start(file: io.File, edit buffer: [u8]) -> Int {
   match Disk.read_at(file.handle, 0, edit buffer) {
-    :ok(size) => copy buffer[..size]
+    :ok(size) => size
     :failed(reason) => fail file.error(reason)
   }
 }
@@ -109,10 +124,10 @@ pub Kernel is Procfs {
     :ok(list_children(pid, has_threads) catch e { return :failed(e) })
   }
 
-  fn arguments(self, pid: Int) -> List<Text> {
-    words = unless_gone(() => first_bytes(io.open("/proc/{pid}/cmdline"))) else return []
+  fn arguments(self, pid: Int) -> List<List<u8>> {
+    words = unless_gone(() => all_bytes(io.open("/proc/{pid}/cmdline"))) else return []
     if words.is_empty() { return [] }
-    (words.strip_suffix([0]) else words).split(0).map(word => word.utf8_lossy())
+    (words.strip_suffix([0]) else words).split(0).map(word => copy word)
   }
 
   fn since_boot(self) -> Duration { 1us * (Process.read_clock(:since_boot) / 1000) }

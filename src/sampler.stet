@@ -5,6 +5,7 @@
 // first. If the child is waited for between the two readings instead, nothing says whether the
 // parent's reading includes it. So the readings are taken again until nobody goes missing.
 import tasks
+import ./excerpt
 import ./ledger { Sample, Sighting }
 import ./naming
 import ./procfs { Procfs, Unreadable }
@@ -13,7 +14,18 @@ import ./stat { Stat }
 
 const cut_short = Unreadable { message: "a read was cut short" }
 
-type Watched { pid: Int, stat: Stat, arguments: List<Text> = [], needs_arguments: Bool = true }
+// Its arguments may be huge, so it only keeps what each sample needs of them.
+type Watched {
+  pid: Int,
+  stat: Stat,
+  program: Text,
+  command_line: Text = "",
+  needs_arguments: Bool = true,
+}
+
+fn Watched.new(pid: Int, first: Stat) -> Watched {
+  Watched { pid, stat: first, program: naming.program(first.name, []) }
+}
 
 pub type Sampler {
   own_pid: Int,
@@ -89,7 +101,7 @@ fn Sampler.keep_survivors(edit self, stats: [Stat?]) {
 }
 
 fn Watched.updated(take self, now: Stat) -> Watched {
-  if now.name != @stat.name { return Watched { pid: @pid, stat: now } }
+  if now.name != @stat.name { return Watched.new(@pid, now) }
   has_moved = now.arguments_at != @stat.arguments_at
   Watched { ..self, stat: now, needs_arguments: @needs_arguments or has_moved }
 }
@@ -132,11 +144,15 @@ fn Sampler.look_into(edit self, at: Size) {
 fn with_arguments(take process: Watched) -> Watched? {
   var latest = process
   for _ in 0..2 {
-    words: List<Text> = if latest.needs_arguments { Procfs.arguments(latest.pid) } else { [] }
+    words: List<List<u8>> = if latest.needs_arguments { Procfs.arguments(latest.pid) } else { [] }
     now = try read_settled(latest.pid)
     if not latest.needs_arguments or now.name == latest.stat.name {
       // A process has no arguments while it exits, so it keeps those that it had.
-      if not words.is_empty() { latest.arguments = words }
+      if not words.is_empty() {
+        latest.program = naming.program(now.name, words.map(word => word.utf8_lossy()))
+        latest.command_line = excerpt.of(words.join(" "))
+      }
+
       return Watched { ..latest, needs_arguments: false }
     }
 
@@ -163,7 +179,7 @@ fn Sampler.watch_children(edit self, parent_pid: Int, has_threads: Bool) -> List
 
     // Since it was listed, a stranger may have taken its number.
     if reading is some(first) and first.parent_pid == parent_pid {
-      found.push(Watched { pid, stat: first })
+      found.push(Watched.new(pid, first))
     } else {
       @forget(pid)
     }
@@ -185,8 +201,8 @@ fn Watched.sighting(self, began: Duration) -> Sighting {
   Sighting {
     pid: @pid,
     parent_pid: @stat.parent_pid,
-    program: naming.program(@stat.name, @arguments),
-    command_line: @arguments.join(" "),
+    program: @program,
+    command_line: @command_line,
     arguments_at: @stat.arguments_at,
     // Start times are rounded down to a tick, so the command's can come before the run's.
     started: max(tick * @stat.started - began, 0s),

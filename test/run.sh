@@ -48,3 +48,8 @@ expect_exit 1 "$PROGRAM" -o missing/report false
 # No pace makes the accountant spin.
 expect_exit 0 "$PROGRAM" --every 1us sleep 0.3
 expect_line err ' [0-9]{1,3} samples saw'
+
+# A script is still found after nearly as many arguments as Linux usually allows.
+echo 'sleep 1; true' > last.sh
+expect_exit 0 "$PROGRAM" --timeline processes sh -c 'exec sh $(yes -- -eeeeeeeeeeeeeeeeeu | head -n 70000) last.sh'
+expect_line err '^[0-9]+ last\.sh +sh -e.{995} … .{992} last\.sh$'
