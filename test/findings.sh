@@ -79,3 +79,21 @@ echo built | diff - out
 expect_line err '^gen\.pl spent'
 expect_line err 'r/module20/lib/perl5 -I/project/third-party/v … I/project/third-party/vendor/module41/lib/per'
 expect_line err 'gen\.pl 0\.4 all-tables$'
+
+# A script that has exited before any sample sees it isn't passed off as its interpreter. The
+# accountant is stopped until then, so that a busy machine can't let it see the first child running.
+cat > slow.pl <<'END'
+select undef, undef, undef, 0.3;
+$SIG{CHLD} = sub { $exited = 1 };
+kill 'STOP', getppid;
+fork or exec 'perl', 'cc.pl', 0.1;
+select undef, undef, undef, 0.01 until $exited;
+$SIG{CHLD} = 'DEFAULT';
+fork or exec 'perl', 'cc.pl', 1.2;
+kill 'CONT', getppid;
+select undef, undef, undef, 2;
+1 while wait > 0;
+END
+expect_exit 0 "$PROGRAM" --every 1s perl slow.pl
+sed -n '/^BY PROGRAM/,$p' err | tr -s ' ' | grep -oE '^(cc\.pl|perl|perl \(unknown script\)) [0-9]+' | sort > rows
+printf 'cc.pl 1\nperl (unknown script) 1\n' | diff - rows
