@@ -1,6 +1,7 @@
 import ./fake_kernel { FakeKernel, Habits, Truth, accountant_pid, position_of }
 import ./ledger { Account, Ledger }
 import ./report
+import ./roster
 import ./runner { Run }
 
 fn real_process(account: Account) -> Size { position_of(account.latest.program) }
@@ -159,4 +160,64 @@ test "a process that turns into another program while it's read isn't given half
     expect sample.newcomers.map(process => (process.program, process.command_line))
       == [("0.0", "0.0")]
   }
+}
+
+// A kernel with just the command, which is as a test last set it.
+shared type OneProcess { now: Stat, words: List<List<u8>> = [] }
+
+fn OneProcess.show(edit self, now: Stat, words: [Text]) {
+  @now = now
+  @words = words.map(word => copy word.bytes)
+}
+
+OneProcess is Procfs {
+  fn watch(self, _pid: Int) -> Bool { true }
+  fn forget(self, _pid: Int) {}
+  fn stat(self, _pid: Int) -> Stat? { @now }
+
+  fn children(self, pid: Int, _has_threads: Bool) -> Procfs.children {
+    if pid == accountant_pid { :ok([2]) } else { :ok([]) }
+  }
+
+  fn arguments(self, _pid: Int) -> List<List<u8>> { @words }
+  fn since_boot(self) -> Duration { 0s }
+}
+
+// Linux only shows a process's arguments while it's `running`. Before that it's in its exec, where
+// it gets its name first, and then a place for its arguments.
+type Stage = named | placed | running | exiting | exited
+
+// The programs that a process is listed under, if it's sampled at these stages and works at each.
+fn listed_as(name: Str, stages: [Stage]) -> List<Text> {
+  var now = Stat { name, parent_pid: accountant_pid }
+  with Procfs = OneProcess { now } {
+    var sampler = Sampler.new(accountant_pid, []), books = Ledger.new()
+    for stage in stages.sorted_by(stage => Int(stage)) {
+      now.times.own += 1
+      now.state = if stage is :exited { :exited } else { :running }
+      now.arguments_at = if stage is :placed | :running { (700, 720) } else { (0, 0) }
+      words: List<Text> = if stage is :running { ["/my tools/{name}", "ci/gen"] } else { [] }
+      Procfs.show(now, words)
+      books.record(sampler.sample() else panic("no read fails"))
+    }
+
+    roster.of(books.accounts()).map(entry => entry.stint.program)
+  }
+}
+
+test "a script has its own name if any sample saw its arguments, and is otherwise unknown" (
+  first: Stage,
+  others: List<Stage>,
+) {
+  stages = others + [first]
+  for name in "sh bash dash ash ksh zsh python python3.12 pypy3 perl perl5.36.0 ruby node".words() {
+    expected = if stages.has(:running) { "gen" } else { "{name} (unknown script)" }
+    expect listed_as(name, stages) == [expected]
+  }
+
+  for name in ["cc1", "shar", "perldoc"] { expect listed_as(name, stages) == [name] }
+}
+
+test "a script that's caught in its exec is named once its arguments are seen" {
+  expect listed_as("perl", [each(:named, :placed), :running, :exited]) == ["gen"]
 }
