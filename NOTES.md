@@ -52,6 +52,8 @@
   UTF-8 are replaced. A saved run only keeps the two ends of a long one.
 - A child that's only glimpsed just after its fork has its parent's name. A long option of an
   interpreter that naming.stet doesn't list is taken to have no value in the next word.
+- An unknown script has its interpreter's name as the kernel gives it, as in "python3.12 (unknown script)".
+  One that's caught in its exec gets its own name, for all of its work, once a sample sees its arguments.
 - On the timeline, a process joins the row of an ancestor that runs the same program, and a program
   that it turns into is drawn below the one before. An estimate is drawn when the parent's total grew,
   which is when its children were waited for.

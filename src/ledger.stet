@@ -2,6 +2,7 @@
 part ledger_proofs
 
 import bytes { Bytes }
+import ./naming
 import ./rollup { Share, Step, Ticks, Times }
 import ./stint { Burst, Stint }
 
@@ -341,9 +342,10 @@ fn Account.charged(
 }
 
 // Whether the process has turned into another program. A glimpse of it between its fork and its
-// exec isn't worth a stint.
+// exec isn't worth a stint. A script that was caught in its exec has only just got its name.
 fn Account.has_moved_on(self, sighting: Sighting) -> Bool {
   sighting.program != @latest.program
     and sighting.arguments_at != @latest.arguments_at
     and (@current.samples > 1 or @current.work() > 0)
+    and not naming.reveals_script(@latest.program, sighting.command_line)
 }

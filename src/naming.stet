@@ -50,17 +50,36 @@ table valued_options(interpreter: Interpreter) -> Str {
 // The kernel cuts a process's name to this many bytes.
 const max_name_size = 15
 
+// There are no arguments if no sample has seen them.
 pub fn program(name: Str, arguments: [Text]) -> Text {
-  runner = file_name(arguments.first() else return name)
-  unversioned = runner.trim_chars(version_characters)
-  if Interpreter.all.first_where(each => each.names.words().has(unversioned)) is some(interpreter) {
+  if arguments.is_empty() {
+    return if interpreter_named(name) is none { name } else { "{name}{unknown_script}" }
+  }
+
+  runner = file_name(arguments[0])
+  if interpreter_named(runner) is some(interpreter) {
     return script(interpreter, runner, arguments[1..])
   }
 
   if name.size == max_name_size and runner.starts_with(name) { runner } else { name }
 }
 
+const unknown_script = " (unknown script)"
+
+// Whether a process was listed as an unknown script, and this is that interpreter's command line.
+pub fn reveals_script(listed_as: Str, command_line: Str) -> Bool {
+  name = listed_as.strip_suffix(unknown_script) else return false
+
+  // The interpreter's path may have spaces, so its name needn't be in the first word.
+  command_line.words().any(word => file_name(word) == name)
+}
+
 const version_characters = ascii_set("0123456789.")
+
+fn interpreter_named(name: Str) -> Interpreter? {
+  unversioned = name.trim_chars(version_characters)
+  Interpreter.all.first_where(each => each.names.words().has(unversioned))
+}
 
 // Reads the interpreter's options as it would, as far as the first word that says what to run.
 fn script(interpreter: Interpreter, runner: Str, arguments: [Text]) -> Text {

@@ -53,3 +53,10 @@ test "a script keeps its name, whatever options come before or after it" (
 test "any command line gets a name" (manual: Manual, letters: Text, words: List<Text>) {
   _ = program(manual.command, [manual.command, "-{letters}"] + words)
 }
+
+test reveals_script {
+  "sh (unknown script)", "/bin/sh gen.sh" => true
+  "sh (unknown script)", "cc1 hash.c"     => false
+  "pre.sh", "/bin/sh gen.sh"              => false
+  "sh", "/bin/sh gen.sh"                  => false
+}

@@ -147,13 +147,15 @@ fn with_arguments(take process: Watched) -> Watched? {
     words: List<List<u8>> = if latest.needs_arguments { Procfs.arguments(latest.pid) } else { [] }
     now = try read_settled(latest.pid)
     if not latest.needs_arguments or now.name == latest.stat.name {
-      // A process has no arguments while it exits, so it keeps those that it had.
+      // A process has no arguments during an exec or an exit. It keeps those that it had, and the
+      // next sample looks again.
       if not words.is_empty() {
         latest.program = naming.program(now.name, words.map(word => word.utf8_lossy()))
         latest.command_line = excerpt.of(words.join(" "))
+        latest.needs_arguments = false
       }
 
-      return Watched { ..latest, needs_arguments: false }
+      return latest
     }
 
     latest = latest.updated(Stat { ..latest.stat, name: now.name, arguments_at: now.arguments_at })
