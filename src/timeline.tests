@@ -111,3 +111,32 @@ test "work that's found at a stretch's very start has a mark" {
 
     """
 }
+
+// What two programs did in one second, in ticks.
+data Second { make: Load, compiler: Load, estimated: Load }
+type Load = Int where 0 <= it <= 3000
+type Seconds = List<Second> where 1 <= it.size <= 25
+
+test "seen work alone sets the scale, and an estimate above it is drawn full" (seconds: Seconds) {
+  var make = Sighting { pid: 5, parent_pid: 1, program: "make" }
+  var compiler = Sighting { pid: 6, parent_pid: 5, program: "cc" }
+  var books = Ledger.new()
+  books.record(Sample { at: 0s, newcomers: [make, compiler] })
+  for at, work in seconds {
+    make.times.own += work.make
+    make.times.children += work.estimated
+    compiler.times.own += work.compiler
+    books.record(Sample { at: 1s * (at + 1), known: [make, compiler] })
+  }
+
+  // This leaves a column for each second, after 16 for the label.
+  entries = roster.of(books.accounts())
+  lines = draw(entries, tracks.by_program(entries, 9), Stretch.whole(25s), 52).lines()
+  most = seconds.map(work => max(work.make, work.compiler)).max() else 0
+  scale = max((most + 50) / 100, 1)
+  expect lines[lines.size - 1].words().filter_map(word => word.to_int()) == [scale]
+  for at, work in seconds {
+    if work.estimated > 100 * scale { expect lines[2].char_list()[16 + at] == '▓' }
+    if work.make >= 100 * scale { expect lines[1].char_list()[16 + at] == '█' }
+  }
+}
