@@ -381,7 +381,7 @@ test "a stretch has its own work and processes, below the whole run's first line
       gen.sh          ▁▁▁▁▁▁▁▁▁▁                        0.10s
         (estimated)   ░░░░░░░░░░                       ~0.30s
         expr                   ·                        0.00s
-    · alive   ▁▄█ seen working   ░▒▓ estimated work below it   █ and ▓ are 1 processor
+    · alive   ▁▄█ seen working   ░▒▓ estimated work below it   █ is 1 processor, ▓ may be more
 
     BY PROGRAM  Processes   Seen  Brief children  Children's last moments  Share
     gen.sh              1  0.10s          ~0.30s                   ~0.00s  ~100%
@@ -533,7 +533,7 @@ test "a family has its own rows, shares and findings, below the whole run's firs
         gen.sh                    ▁▂▂▂                    0.10s
           (estimated)             ░▒▒▒                   ~0.30s
           sed                        ·                    0.00s
-      · alive   ▁▄█ seen working   ░▒▓ estimated work below it   █ and ▓ are 1 processor
+      · alive   ▁▄█ seen working   ░▒▓ estimated work below it   █ is 1 processor, ▓ may be more
 
       BY PROGRAM  Processes   Seen  Brief children  Children's last moments  Share
       gen.sh              1  0.10s          ~0.30s                   ~0.00s   ~80%

@@ -32,10 +32,11 @@ pub fn draw(entries: [Entry], rows: [Track], stretch: Stretch, width: Width) -> 
   columns = width - label_columns - total_columns - 1
   cells = rows.map(track => cells_of(track, entries, stretch, columns))
 
-  // Every row has the same scale, so that they can be compared.
+  // Every row has the same scale, so that they can be compared. Estimates don't set it, since a
+  // parent may get minutes of its children's time in one moment.
   var full = 1.0
   for row in cells {
-    for cell in row { full = max(full, max(cell.seen, cell.estimated).round()) }
+    for cell in row { full = max(full, cell.seen.round()) }
   }
 
   var text = line("TIMELINE", label_columns, axis(stretch, columns), "")
@@ -53,7 +54,8 @@ pub fn draw(entries: [Entry], rows: [Track], stretch: Stretch, width: Width) -> 
   }
 
   processors = full.to_int_clamped(1, Int.max_value()).with_noun("processor", "processors")
-  text + "· alive   ▁▄█ seen working   ░▒▓ estimated work below it   █ and ▓ are {processors}\n"
+  text.add("· alive   ▁▄█ seen working   ░▒▓ estimated work below it   ")
+  text + "█ is {processors}, ▓ may be more\n"
 }
 
 fn estimate_label(label: Str) -> Text {

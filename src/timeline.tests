@@ -39,7 +39,7 @@ test "estimates get a row and a look of their own" {
       gen\u{fffd}.sh       ▁▁▁▁▁▁▁▁▁▁▁▁▁▁▁▁                      1.00s
         (estimated) ▒▒▒▒▒▒▒▒▒▒▒▒▒▒▒▒                     ~9.00s
       cc1                           ████████████████     20.00s
-    · alive   ▁▄█ seen working   ░▒▓ estimated work below it   █ and ▓ are 2 processors
+    · alive   ▁▄█ seen working   ░▒▓ estimated work below it   █ is 2 processors, ▓ may be more
 
     """
 }
@@ -95,7 +95,7 @@ test "a stretch fills the width, and its first sample's work is counted whole bu
     TIMELINE        |18s           |19s
     make            ······························      0.00s
       cc1           ██████████████████████████████     20.00s
-    · alive   ▁▄█ seen working   ░▒▓ estimated work below it   █ and ▓ are 2 processors
+    · alive   ▁▄█ seen working   ░▒▓ estimated work below it   █ is 2 processors, ▓ may be more
 
     """
 }
@@ -107,7 +107,7 @@ test "work that's found at a stretch's very start has a mark" {
       gen\u{fffd}.sh       ▁                                   1.00s
         (estimated) ░                                  ~9.00s
       cc1           ······························      0.00s
-    · alive   ▁▄█ seen working   ░▒▓ estimated work below it   █ and ▓ are 1 processor
+    · alive   ▁▄█ seen working   ░▒▓ estimated work below it   █ is 1 processor, ▓ may be more
 
     """
 }

@@ -8,7 +8,7 @@ build.sh          ·······························
   gen.pl ×11                                               ··▂▁▁▁▁·▂·      0.04s
     (estimated)                                            ▒▓▓▓▓▓▓▓▓▒     ~0.58s
     perl ×2                                                 ·      ·       0.00s
-· alive   ▁▄█ seen working   ░▒▓ estimated work below it   █ and ▓ are 1 processor
+· alive   ▁▄█ seen working   ░▒▓ estimated work below it   █ is 1 processor, ▓ may be more
 
 BY PROGRAM  Processes   Seen  Brief children  Children's last moments  Share
 gen.pl             11  0.04s          ~0.58s                   ~0.00s   ~65%
