@@ -90,6 +90,8 @@
   an unknown format for such a script, so the exit code may not be 126.
 - A report that can't be saved is printed instead, to standard error. The exit code is then 125, unless
   the command failed. With `--load` it's always 125.
+- A report that can't be written to standard error gives 125 too, unless the command failed. That includes
+  a standard error that's closed, or a terminal that has hung up, but not a reader that stops early.
 - `--save` also refuses, before the command runs, a FILE that's a folder, a pipe or a device other
   than /dev/null, or that the user may not write. A link is followed, and stays a link.
 - A signal that would have been passed on is dropped while the run is being saved.

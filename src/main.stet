@@ -123,12 +123,14 @@ fn leaving_no_draft(path: Path, save: fn() fails io.Error) {
   if received is some(signal) { Signals.exit_with_signal(signal) }
 }
 
-// Standard output belongs to the command. A report may have taken an hour to make, so if it can't
-// be saved, it's printed instead, and this returns false.
+// Returns false if the report didn't get there. Standard output belongs to the command. A report
+// may have taken an hour to make, so if it can't be saved, it's printed instead.
 fn deliver(text: Str, out: Path?) -> Bool {
   path = out else {
-    io.print_error("\n{text.trim_end()}")
-    return true
+    :failed(reason) = Stderr.write("\n{text}") else return true
+
+    // A reader such as `head` has had all that it wants.
+    return reason is :closed
   }
 
   leaving_no_draft(path, () => io.save_or_print(path, add => add(text))) catch e {
