@@ -1,9 +1,11 @@
 # Notes
 
 ## Open questions
-- How should one of several processes that had the same number be chosen? Taking them all would break
-  rule 5, and taking one would be a guess. So `--under` refuses that number, even if `--from` and
-  `--to` leave just one of them.
+- Should these be exceptions to rule 6? Each happens because the accountant stands between the command
+  and its caller, and REVIEWS.md has the inputs.
+  - A signal that's sent to both by number, as `pkill -f` does, reaches the command twice.
+  - A signal that the command sends to its parent comes back to it.
+  - The command doesn't lead its process group.
 
 ## Rules that must always hold
 1. No second of work is counted twice as it rolls up through the generations, even when a child
@@ -12,9 +14,9 @@
 3. An estimate is always marked as one, and is never mixed into what was seen.
 4. The report adds up to the usage reported at exit, and any remainder is shown as unexplained.
 5. A reused process number never merges two different processes.
-6. My build runs as it would have without this program, and I get its exit code. The exceptions are
-   blocked signals, an ignored SIGCHLD and ambient capabilities, which it doesn't inherit, and
-   whatever kills the accountant.
+6. My build runs as it would have without this program, at any pace, and I get its exit code. The
+   exceptions are blocked signals, an ignored SIGCHLD and ambient capabilities, which it doesn't inherit,
+   whatever kills the accountant, and 125 in place of 0 if the report or the saved run is lost.
 7. When a sample shows a parent throwing its children's time away, the report names it.
 8. That warning never changes a figure, and the sum still adds up to the usage at exit.
 9. A loaded run gives, byte for byte, the report that the live run would have given with the same
@@ -24,7 +26,9 @@
 11. A stretch's report still marks every estimate, and still adds up to the usage at exit.
 12. A report that's narrowed by `--under` still marks every estimate, and still adds up to the usage at
     exit.
-13. Without `--under`, every report is as it was before that option, and runs saved earlier still load.
+13. Without `--under`, every report is as it was before that option, but for long command lines, unknown
+    scripts, the timeline's scale and legend, and the samples that orphans' exits add. Runs saved earlier
+    still load, with the names and command lines that they hold.
 14. The accountant leaves no file written but those that I name.
 
 ## Other rules
@@ -68,8 +72,8 @@
   this may need doesn't put off the regular one. An orphan that exits after the run's last sample stays
   until the accountant has given its report and exited.
 - If a reading can't be taken, as at the limit on open files, the build goes on and the report says so.
-- A signal is passed on to the command a tenth of a second later, unless it got it too, as it does
-  when it's sent to the process group. Repeats within about 0.2s may count as the same signal.
+- A signal is passed on to the command a tenth of a second later, unless it got it too because
+  it was sent to the process group. Repeats within about 0.2s may count as the same signal.
 - These aren't passed on: those that stop or continue a job, SIGCHLD, SIGPIPE, SIGXFSZ and SIGURG.
 - A soft limit on processor time applies to the build alone. The accountant raises its own to the hard
   limit once the command has started. A SIGXCPU that someone sends it is passed on like any other.
@@ -110,6 +114,7 @@
 - An axis with no room for a round time is marked with the stretch's start.
 - A process that was first seen as an orphan is below no other, not even the command. If `--under`
   chooses it, it's still marked "(orphan)".
+- `--under` refuses a number that several processes had, even if the stretch has just one of them.
 - `--under` goes by the whole run, so a stretch changes neither who is below the process nor the program
   that it's named by. If none of them ran in the stretch, the report just has its opening lines and THE SUM.
 - With both `--under` and a stretch, "other processes" are the rest of the stretch, and "other times"
