@@ -21,7 +21,7 @@ def expect_same(command, ignored):
 # env would take this name for a variable.
 shutil.copy(shutil.which("grep"), "a=b")
 
-# SIGCHLD and blocked signals aren't kept. NOTES.md has that as an open question.
+# An ignored SIGCHLD and blocked signals aren't kept, as rule 6 in NOTES.md allows.
 can_be_ignored = signal.valid_signals() - {signal.SIGKILL, signal.SIGSTOP, signal.SIGCHLD}
 for ignored in [[], [signal.SIGPIPE], [signal.SIGXFSZ], [signal.SIGHUP, signal.SIGINT], can_be_ignored]:
     for grep in ["grep", "./a=b"]:
