@@ -104,13 +104,18 @@ pub fn Ledger.accounts(self) -> List<Account> {
 
 // What a report relies on, beyond the types' claims. Books that come from a file may be anything.
 pub fn Ledger.is_well_formed(self) -> Bool {
-  var work: i128 = 0
-  for at, account in @accounts() {
-    if account.id != at or (account.parent is some(parent) and parent >= at) { return false }
-    work += account.seen() + account.estimated
+  var work: i128 = 0, ids = List<Size>()
+  for accounts in [@open[..], @closed[..]] {
+    for account in accounts {
+      if account.parent is some(parent) and parent >= account.id { return false }
+      ids.push(account.id)
+      work += account.seen() + account.estimated
+    }
   }
 
-  @sampled_at >= 0s and Ticks.of(work) is not none
+  ids.sorted() == List.filled_by(ids.size, at => Size(at))
+    and @sampled_at >= 0s
+    and Ticks.of(work) is not none
 }
 
 pub fn Ledger.record(edit self, sample: Sample) {

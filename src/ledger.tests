@@ -97,3 +97,15 @@ test "a busy child's last moments aren't taken for tiny helpers, and an idle one
   expect books.open[0].current.bursts.map(burst => (burst.to, burst.last_moments))
     == [(3s, 60), (4s, 0)]
 }
+
+test "well-formed books have each id once, and each parent before its child" {
+  var books = Ledger.new()
+  books.record(Sample { at: 1s, newcomers: [sighting(5, 1, 0), sighting(6, 5, 0)] })
+  books.record(Sample { at: 2s, known: [none, sighting(6, 1, 0)] })
+  expect books.is_well_formed()
+
+  (parent, child) = (books.closed[0], books.open[0])
+  expect not Ledger { ..books, open: [parent] }.is_well_formed()
+  expect not Ledger { ..books, open: [Account { ..child, id: 2 }] }.is_well_formed()
+  expect not Ledger { ..books, open: [Account { ..child, parent: 1 }] }.is_well_formed()
+}

@@ -1,19 +1,15 @@
 // Adds up the work by program, so that a script that runs a thousand times stands out.
-import ./roster { Entry }
+import ./roster { Entry, Roster }
 
 pub data Program {
   name: Text,
-  // This is 0 if it only ran outside the chosen stretch, where it may still have earned a warning.
+  // Of two that did the same work, the one that was found first is listed first.
+  first_id: Size = 0,
   processes: Int = 0,
   seen: Int = 0,
   // These two are estimates.
   brief_children: Int = 0,
   last_moments: Int = 0,
-  // The programs that its children ran, and how many of each were seen in just one sample. The
-  // unseen ones were probably like them.
-  glimpsed: Map<Text, Int> = Map(),
-  // Some of its processes had children whose time the kernel kept no total of.
-  discards_child_time: Bool = false,
 }
 
 pub fn Program.work(self) -> Int { @seen + @brief_children + @last_moments }
@@ -26,15 +22,17 @@ spec fn has_own_work(program: Program, name: Str, entries: [Entry]) -> Bool {
 }
 
 // The busiest program comes first.
-pub fn of(entries: [Entry]) -> List<Program> {
+pub fn of(listed: Roster) -> List<Program> {
   // Each entry is counted once, and its estimate stays out of what was seen.
-  claim result.sum(program => program.seen) == entries.sum(entry => entry.stint.seen)
+  claim result.sum(program => program.seen) == listed.entries.sum(entry => entry.stint.seen)
   claim result.sum(program => program.brief_children + program.last_moments)
-    == entries.sum(entry => entry.stint.estimated)
+    == listed.entries.sum(entry => entry.stint.estimated)
 
   // Each program has its own entries' work, as seen or as the right estimate.
-  claim every program in result { has_own_work(program, program.name, entries) }
+  claim every program in result { has_own_work(program, program.name, listed.entries) }
 
+  entries = listed.entries
+  first_ids = first_ids_in(listed)
   var programs = Map<Text, Program>()
   for at, entry in entries {
     invariant programs.values().sum(program => program.seen)
@@ -47,18 +45,32 @@ pub fn of(entries: [Entry]) -> List<Program> {
 
     stint = entry.stint
     name = stint.program
-    edit program = programs.get_or_insert(name, Program { name })
-    if entry.is_in_stretch { program.processes += 1 }
+    edit program = programs.get_or_insert(name, Program { name, first_id: first_ids[name] })
+    program.processes += 1
     program.seen += stint.seen
     program.brief_children += stint.estimated - stint.last_moments
     program.last_moments += stint.last_moments
-    if stint.discards_child_time { program.discards_child_time = true }
+  }
 
-    if entry.is_in_stretch and entry.is_glimpsed and entry.parent is some(id) {
-      parent = entries[id].stint.program
-      programs.get_or_insert(parent, Program { name: parent }).glimpsed.increment(name)
+  programs.values().sorted_by(program => (-program.work(), program.first_id))
+}
+
+fn first_ids_in(listed: Roster) -> Map<Text, Size> {
+  var ids = Map<Text, Size>()
+  for id, node in listed.tree { _ = ids.get_or_insert(node.program, id) }
+
+  ids
+}
+
+// For each program, the programs that its children ran, and how many of each were seen in just one
+// sample. The unseen ones were probably like them.
+pub fn glimpsed_children(listed: Roster) -> Map<Text, Map<Text, Int>> {
+  var children = Map<Text, Map<Text, Int>>()
+  for entry in listed.entries {
+    if entry.is_glimpsed and listed.parent_of(listed.tree[entry.id]) is some(parent) {
+      children.get_or_insert(listed.tree[parent].program, Map()).increment(entry.stint.program)
     }
   }
 
-  programs.values().sorted_by(program => -program.work())
+  children
 }

@@ -6,7 +6,7 @@ import ./balance
 import ./family { Family }
 import ./programs { Program }
 import ./rollup { tick }
-import ./roster
+import ./roster { Roster }
 import ./runner { Run }
 import ./stretch { Stretch }
 import ./timeline
@@ -16,30 +16,29 @@ import ./tracks
 pub data Look { grouping: tracks.Grouping, rows: Int, width: timeline.Width }
 
 pub fn text(run: Run, look: Look, stretch: Stretch? = none, under: Family? = none) -> Text {
-  var entries = roster.of(run.books.accounts())
-  if stretch is some(chosen) { entries = roster.within(entries, chosen) }
-  var busiest = programs.of(entries)
-
-  // These two have every process, even if the rest is narrowed to one family.
-  opening = heading(run) + warnings(busiest) + showing(stretch)
-  in_stretch = stretch.map(_ => work_in(entries))
-  if under is some(chosen) {
-    entries = roster.only(entries, chosen.members)
-    busiest = programs.of(entries)
-  }
-
+  whole_run = roster.of(run.books.accounts())
+  opening = heading(run) + warnings(whole_run) + showing(stretch) + showing_family(under)
+  in_stretch = if stretch is some(chosen) { whole_run.within(chosen) } else { whole_run }
+  stretch_work = stretch.map(_ => work_in(in_stretch.entries))
+  shown = if under is some(chosen) { in_stretch.only(chosen.members) } else { in_stretch }
+  busiest = programs.of(shown)
   rows = match look.grouping {
-    :programs => tracks.by_program(entries, look.rows)
-    :processes => tracks.by_process(entries, look.rows)
+    :programs => tracks.by_program(shown, look.rows)
+    :processes => tracks.by_process(shown.entries, look.rows)
   }
 
   sections = [
-    opening + showing_family(under),
-    timeline.draw(entries, rows, stretch else Stretch.whole(run.books.sampled_at), look.width),
+    opening,
+    timeline.draw(
+      shown.entries,
+      rows,
+      stretch else Stretch.whole(run.books.sampled_at),
+      look.width,
+    ),
     command_lines(rows),
-    by_program(busiest.filter(program => program.processes > 0), look.rows),
-    findings(busiest),
-    sum(run, in_stretch, under.map(_ => work_in(entries))),
+    by_program(busiest, look.rows),
+    findings(shown, busiest),
+    sum(run, stretch_work, under.map(_ => work_in(shown.entries))),
   ]
 
   sections.filter(section => not section.is_empty()).join("\n")
@@ -61,10 +60,13 @@ fn heading(run: Run) -> Text {
 }
 
 // Nothing shows how much work is missing, so these give no amount.
-fn warnings(busiest: [Program]) -> Text {
-  names = busiest.filter(program => program.discards_child_time).map(program => program.name)
-  var lines = ""
-  for name in names.sorted() {
+fn warnings(listed: Roster) -> Text {
+  var names = Set<Text>(), lines = ""
+  for entry in listed.entries {
+    if entry.stint.discards_child_time { names.add(entry.stint.program) }
+  }
+
+  for name in names.keys().sorted() {
     lines.add(printf.replace_control_chars(name))
     lines.add(" ignores SIGCHLD, so the work of its brief children is in no figure.\n")
   }
@@ -126,7 +128,8 @@ fn program_row(name: Str, group: [Program], all_work: Int) -> List<Text> {
 const min_finding = 100ms
 
 // Names the programs that spent at least a twentieth of all the work on children that nobody saw.
-fn findings(busiest: [Program]) -> Text {
+fn findings(listed: Roster, busiest: [Program]) -> Text {
+  glimpsed = programs.glimpsed_children(listed)
   work = tick * busiest.sum(program => program.work())
   var lines = ""
   for program in busiest.sorted_by(program => -program.brief_children) {
@@ -138,9 +141,9 @@ fn findings(busiest: [Program]) -> Text {
     )
     lines.add(" on children too brief to measure.\n")
 
-    commonest = program.glimpsed.entry_list().sorted_by(entry => -entry.value)
-    examples = commonest.first_items(4).map(entry => "{entry.key} ×{entry.value}").join(", ")
-    if not examples.is_empty() {
+    if glimpsed.get(program.name) is some(children) {
+      commonest = children.entry_list().sorted_by(entry => -entry.value)
+      examples = commonest.first_items(4).map(entry => "{entry.key} ×{entry.value}").join(", ")
       lines.add("  Samples glimpsed {printf.replace_control_chars(examples)}.\n")
     }
   }

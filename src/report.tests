@@ -83,7 +83,8 @@ test "a script's runs are added up, and its glimpsed helpers are named" {
     ],
   })
 
-  busiest = programs.of(roster.of(books.accounts()))
+  listed = roster.of(books.accounts())
+  busiest = programs.of(listed)
   expect by_program(busiest, 2) == """
     BY PROGRAM  Processes   Seen  Brief children  Children's last moments  Share
     gen\u{fffd}.sh             2  0.30s          ~8.00s                   ~0.00s   ~88%
@@ -91,7 +92,7 @@ test "a script's runs are added up, and its glimpsed helpers are named" {
     (2 others)          3  0.01s          ~0.00s                   ~0.00s     0%
 
     """
-  expect findings(busiest) == """
+  expect findings(listed, busiest) == """
     gen\u{fffd}.sh spent an estimated ~8.00s, ~85% of all the work, on children too brief to measure.
       Samples glimpsed sed ×2, cut ×1.
 
@@ -222,7 +223,7 @@ test "each process is listed with the command line of the program that its row n
 ) {
   run = run_of(build).0
   lines = section(text(run, Look { grouping: :processes, rows, width: 100 }), "COMMAND LINES")
-  expect lines.size == min(rows, roster.of(run.books.accounts()).size)
+  expect lines.size == min(rows, roster.of(run.books.accounts()).entries.size)
   for line in lines {
     [pid, name, command, operand] = line.words().list() else panic("a line has four words")
     expect command == name and operand == "{pid}.c"

@@ -4,30 +4,45 @@ import ./ledger { Account }
 import ./stint { Kind, Stint }
 import ./stretch { Stretch }
 
+// Describes a whole run or a part of one. Narrowing it leaves things out, and changes no id.
+pub data Roster {
+  // Just those that ran in this part of the run, with just the work that they did there.
+  entries: List<Entry>,
+  // Who started whom, by id and in the order that they were found. This covers all of the run's
+  // time, so that a program keeps its place below one that has ended.
+  tree: Map<Size, Node>,
+}
+
 pub data Entry {
-  // Its position in the list.
+  // Its key in the tree.
   id: Size,
-  // The entry that started it, which comes earlier. That's the process's previous one, if any.
-  parent: Size?,
   // The id of its process's account.
   account: Size,
   pid: Int,
-  // Its process was first seen with no parent in the build, and isn't the command.
-  is_orphan: Bool,
   // Its process was seen in just one sample.
   is_glimpsed: Bool,
   stint: Stint,
-  // One that isn't in the chosen stretch is only here to keep the others in their places.
-  is_in_stretch: Bool = true,
+}
+
+// Where an entry came from.
+pub data Node {
+  program: Text,
+  account: Size,
+  // The id of the entry that started it. That's the process's previous one, if any.
+  parent: Size?,
+  // Its process was first seen with no parent in the build, and isn't the command.
+  is_orphan: Bool,
 }
 
 // Each account has to be at the position that is its id.
-pub fn of(accounts: [Account]) -> List<Entry> {
+pub fn of(accounts: [Account]) -> Roster {
   // Each account's work is listed once, and its estimate stays out of what was seen.
-  claim result.sum(entry => entry.stint.seen) == accounts.sum(account => account.latest.times.own)
-  claim result.sum(entry => entry.stint.estimated) == accounts.sum(account => account.estimated)
+  claim result.entries.sum(entry => entry.stint.seen)
+    == accounts.sum(account => account.latest.times.own)
+  claim result.entries.sum(entry => entry.stint.estimated)
+    == accounts.sum(account => account.estimated)
 
-  var entries = List<Entry>(), first_entry = List<Size>()
+  var entries = List<Entry>(), tree = Map<Size, Node>(), first_entry = List<Size>()
   for at, account in accounts {
     invariant entries.sum(entry => entry.stint.seen)
       == accounts[..at].sum(done => done.latest.times.own)
@@ -37,44 +52,48 @@ pub fn of(accounts: [Account]) -> List<Entry> {
     first_entry.push(entries.size)
     started = account.latest.started
     parent = account.parent.map(id => Size(first_entry[id] + stint_at(accounts[id], started)))
-    entries.append(entries_of(account, entries.size, parent))
+    own_entries = entries_of(account, entries.size)
+    add_nodes(edit tree, account, own_entries, parent)
+    entries.append(own_entries)
   }
 
-  entries
+  Roster { entries, tree }
 }
 
-// The same entries, with only the stretch's work.
-pub fn within(entries: [Entry], stretch: Stretch) -> List<Entry> {
+// Keeps what ran in a stretch.
+pub fn Roster.within(self, stretch: Stretch) -> Roster {
   claim every name: Text, kind: Kind {
-    work_of(result, name, kind) == found_in(entries, stretch, name, kind)
+    work_of(result.entries, name, kind) == found_in(@entries, stretch, name, kind)
   }
 
-  entries.map(entry => {
+  var entries = List<Entry>()
+  for entry in @entries {
     stint = entry.stint.within(stretch)
-    is_in_stretch = stretch.meets(stint.from, stint.until) or stint.work() > 0
-    Entry { ..entry, stint, is_in_stretch }
-  })
-}
-
-// Just the entries of some accounts, as a list of their own. A parent that's left out is forgotten.
-pub fn only(entries: [Entry], members: [Bool]) -> List<Entry> {
-  // Each program has all of its members' work, as seen or as the right estimate, and nobody else's.
-  claim every name: Text, kind: Kind {
-    work_of(result, name, kind) == members_work(entries, members, name, kind)
-  }
-
-  var kept = List<Entry>(), new_ids = List<Size?>()
-  for entry in entries {
-    if members[entry.account] {
-      new_ids.push(kept.size)
-      parent = if entry.parent is some(id) { new_ids[id] } else { none }
-      kept.push(Entry { ..entry, id: kept.size, parent })
-    } else {
-      new_ids.push(none)
+    if stretch.meets(stint.from, stint.until) or stint.work() > 0 {
+      entries.push(Entry { ..entry, stint })
     }
   }
 
-  kept
+  Roster { entries, tree: @tree }
+}
+
+// Keeps the processes of some accounts. `members` says which, by their ids.
+pub fn Roster.only(self, members: [Bool]) -> Roster {
+  // Each program has all of its members' work, as seen or as the right estimate, and nobody else's.
+  claim every name: Text, kind: Kind {
+    work_of(result.entries, name, kind) == members_work(@entries, members, name, kind)
+  }
+
+  Roster {
+    entries: @entries.filter(entry => members[entry.account]),
+    tree: @tree.filter((_, node) => members[node.account]),
+  }
+}
+
+// The id of the entry that started this one, if that's still in the tree.
+pub fn Roster.parent_of(self, node: Node) -> Size? {
+  parent = try node.parent
+  if @tree.has(parent) { parent } else { none }
 }
 
 pub spec fn work_of(entries: [Entry], name: Str, kind: Kind) -> Int {
@@ -121,24 +140,38 @@ fn stint_at(account: Account, moment: Duration) -> Size {
   account.earlier.partition_point(stint => stint.until < moment)
 }
 
-fn entries_of(account: Account, first_id: Size, parent: Size?) -> List<Entry> {
+fn entries_of(account: Account, first_id: Size) -> List<Entry> {
   stints = account.earlier + [account.current]
+  is_glimpsed = account.earlier.is_empty() and account.current.samples == 1
+  spec all = stints
   var entries = List<Entry>()
-  for at, stint in stints {
-    invariant entries.sum(entry => entry.stint.seen) == stints[..at].sum(done => done.seen)
-    invariant entries.sum(entry => entry.stint.estimated)
-      == stints[..at].sum(done => done.estimated)
+  for at, stint in take stints {
+    invariant entries.sum(entry => entry.stint.seen) == all[..at].sum(done => done.seen)
+    invariant entries.sum(entry => entry.stint.estimated) == all[..at].sum(done => done.estimated)
 
     entries.push(Entry {
       id: first_id + at,
-      parent: if at == 0 { parent } else { Size(first_id + at - 1) },
       account: account.id,
       pid: account.latest.pid,
-      is_orphan: account.parent is none and account.id > 0,
-      is_glimpsed: stints.size == 1 and stint.samples == 1,
+      is_glimpsed,
       stint,
     })
   }
 
   entries
+}
+
+// A process's first program is below its parent, and each later one is below the one before.
+fn add_nodes(edit tree: Map<Size, Node>, account: Account, entries: [Entry], first_parent: Size?) {
+  var parent = first_parent
+  for entry in entries {
+    tree[entry.id] = Node {
+      program: entry.stint.program,
+      account: account.id,
+      parent,
+      is_orphan: account.parent is none and account.id > 0,
+    }
+
+    parent = entry.id
+  }
 }

@@ -14,7 +14,7 @@ fn running(program: Str, own: Ticks, children: Ticks = 0) -> Sighting {
 }
 
 // Follows one process, with a sample every second.
-fn entries_for(sightings: [Sighting]) -> List<Entry> {
+fn roster_for(sightings: [Sighting]) -> Roster {
   var books = Ledger.new()
   books.record(Sample { at: 1s, newcomers: [sightings[0]] })
   for at in 1..sightings.size {
@@ -24,35 +24,42 @@ fn entries_for(sightings: [Sighting]) -> List<Entry> {
   of(books.accounts())
 }
 
-fn work(entries: [Entry]) -> List<(Text, Ticks, Ticks)> {
-  entries.map(entry => (entry.stint.program, entry.stint.seen, entry.stint.estimated))
+fn work(listed: Roster) -> List<(Text, Ticks, Ticks)> {
+  listed.entries.map(entry => (entry.stint.program, entry.stint.seen, entry.stint.estimated))
+}
+
+// Each entry's id, its program and its parent's id.
+fn lineage(listed: Roster) -> List<(Size, Text, Size?)> {
+  listed.entries.map(
+    entry => (entry.id, entry.stint.program, listed.parent_of(listed.tree[entry.id]))
+  )
 }
 
 test "a script keeps its work and its time when it turns into another program" {
-  entries = entries_for([running("gen.sh", 1, 30), running("gen.sh", 2, 70), running("cc", 50, 70)])
-  expect work(entries) == [("gen.sh", 2, 70), ("cc", 48, 0)]
-  expect entries.map(entry => (entry.stint.from, entry.stint.until)) == [(0s, 2s), (2s, 3s)]
-  expect entries.map(entry => entry.parent) == [none, 0]
-  expect not entries.any(entry => entry.is_glimpsed)
+  listed = roster_for([running("gen.sh", 1, 30), running("gen.sh", 2, 70), running("cc", 50, 70)])
+  expect work(listed) == [("gen.sh", 2, 70), ("cc", 48, 0)]
+  expect listed.entries.map(entry => (entry.stint.from, entry.stint.until)) == [(0s, 2s), (2s, 3s)]
+  expect lineage(listed) == [(0, "gen.sh", none), (1, "cc", 0)]
+  expect not listed.entries.any(entry => entry.is_glimpsed)
 }
 
 test "a glimpse before an exec gets no entry, but a program that waited does" {
-  expect work(entries_for([running("make", 0), running("cc", 9)])) == [("cc", 9, 0)]
-  expect work(entries_for([running("make", 0), running("make", 0), running("cc", 9)]))
+  expect work(roster_for([running("make", 0), running("cc", 9)])) == [("cc", 9, 0)]
+  expect work(roster_for([running("make", 0), running("make", 0), running("cc", 9)]))
     == [("make", 0, 0), ("cc", 9, 0)]
 }
 
 test "a compiler that's glimpsed before its exec has its own command line, and so has a script" {
-  entries = entries_for([running("make", 0), running("gen.sh", 4), running("cc", 9)])
-  expect entries.map(entry => entry.stint.command_line) == ["gen.sh a.c", "cc a.c"]
+  listed = roster_for([running("make", 0), running("gen.sh", 4), running("cc", 9)])
+  expect listed.entries.map(entry => entry.stint.command_line) == ["gen.sh a.c", "cc a.c"]
 }
 
 test "a process that only changes its name, or runs the same program again, has one entry" {
   renamed = Sighting { ..running("job 1%", 9), program: "job 99%" }
-  expect work(entries_for([running("job 1%", 4), renamed])) == [("job 99%", 9, 0)]
+  expect work(roster_for([running("job 1%", 4), renamed])) == [("job 99%", 9, 0)]
 
   restarted = Sighting { ..running("make", 9), arguments_at: (77, 0) }
-  expect work(entries_for([running("make", 4), restarted])) == [("make", 9, 0)]
+  expect work(roster_for([running("make", 4), restarted])) == [("make", 9, 0)]
 }
 
 test "a child is below the program that its parent was running when it started" {
@@ -62,7 +69,7 @@ test "a child is below the program that its parent was running when it started" 
   books.record(Sample { at: 1s, newcomers: [running("gen.sh", 1), early] })
   books.record(Sample { at: 2s, known: [running("cc", 1), none], newcomers: [late] })
 
-  expect of(books.accounts()).map(entry => (entry.id, entry.stint.program, entry.parent))
+  expect lineage(of(books.accounts()))
     == [(0, "gen.sh", none), (1, "cc", 0), (2, "sed", 0), (3, "cc1", 1)]
 }
 
@@ -76,28 +83,27 @@ test "a process's own list has every program that it ran, and the children of ea
   books.record(Sample { at: 1s, newcomers: [make, script, other, early] })
   books.record(Sample { at: 2s, known: [make, running("cc", 1), none, none], newcomers: [late] })
 
-  entries = only(of(books.accounts()), [false, true, false, true, true])
-  expect entries.map(entry => (entry.id, entry.stint.program, entry.parent))
-    == [(0, "gen.sh", none), (1, "cc", 0), (2, "sed", 0), (3, "cc1", 1)]
+  expect lineage(of(books.accounts()).only([false, true, false, true, true]))
+    == [(1, "gen.sh", none), (2, "cc", 1), (4, "sed", 1), (5, "cc1", 2)]
 }
 
 test "a stretch has the samples from its start up to its end, and the programs that ran then" {
-  entries = entries_for([running("gen.sh", 1, 30), running("gen.sh", 3, 70), running("cc", 50, 70)])
-  expect listed(entries, 0s, 1s) == [("gen.sh", 0, 0)]
-  expect listed(entries, 1s, 2s) == [("gen.sh", 1, 30)]
-  expect listed(entries, 2s, 2999ms) == [("gen.sh", 2, 40), ("cc", 0, 0)]
-  expect listed(entries, 2001ms, each(3s, 1h)) == [("cc", 47, 0)]
+  listed = roster_for([running("gen.sh", 1, 30), running("gen.sh", 3, 70), running("cc", 50, 70)])
+  expect work_between(listed, 0s, 1s) == [("gen.sh", 0, 0)]
+  expect work_between(listed, 1s, 2s) == [("gen.sh", 1, 30)]
+  expect work_between(listed, 2s, 2999ms) == [("gen.sh", 2, 40), ("cc", 0, 0)]
+  expect work_between(listed, 2001ms, each(3s, 1h)) == [("cc", 47, 0)]
 }
 
 test "a process that has exited is only in a stretch if work was found for it there" {
   zombie = Sighting { ..running("cc", 5), has_exited: true }
-  expect listed(entries_for([zombie, zombie, zombie]), 2s, 3s) == []
+  expect work_between(roster_for([zombie, zombie, zombie]), 2s, 3s) == []
 
   later = Sighting { ..zombie, times: Times { own: 6 } }
-  expect listed(entries_for([zombie, later, later]), 2s, 3s) == [("cc", 1, 0)]
+  expect work_between(roster_for([zombie, later, later]), 2s, 3s) == [("cc", 1, 0)]
 }
 
-fn listed(entries: [Entry], from: Duration, to: Duration) -> List<(Text, Ticks, Ticks)> {
+fn work_between(listed: Roster, from: Duration, to: Duration) -> List<(Text, Ticks, Ticks)> {
   stretch = Stretch.between(from, to, end: 3s) else panic("it's in the run")
-  work(within(entries, stretch).filter(entry => entry.is_in_stretch))
+  work(listed.within(stretch))
 }

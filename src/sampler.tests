@@ -201,7 +201,7 @@ fn listed_as(name: Str, stages: [Stage]) -> List<Text> {
       books.record(sampler.sample() else panic("no read fails"))
     }
 
-    roster.of(books.accounts()).map(entry => entry.stint.program)
+    roster.of(books.accounts()).entries.map(entry => entry.stint.program)
   }
 }
 

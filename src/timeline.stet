@@ -41,11 +41,11 @@ pub fn draw(entries: [Entry], rows: [Track], stretch: Stretch, width: Width) -> 
 
   var text = line("TIMELINE", label_columns, axis(stretch, columns), "")
   for at, track in rows {
-    seen = tick * track.members.sum(id => entries[id].stint.seen)
+    seen = tick * track.members.sum(member => entries[member].stint.seen)
     picture = cells[at].map(cell => seen_mark(cell, full)).join("")
     text.add(line(labels[at], label_columns, picture, time(seen).pad_start(total_columns)))
 
-    estimated = tick * track.members.sum(id => entries[id].stint.estimated)
+    estimated = tick * track.members.sum(member => entries[member].stint.estimated)
     if estimated > 0s {
       shading = cells[at].map(cell => mark(shades, cell.estimated, full) else " ").join("")
       total = estimate(estimated).pad_start(total_columns)
@@ -81,8 +81,8 @@ fn cells_of(track: Track, entries: [Entry], stretch: Stretch, columns: Int) -> L
   var cells = List.filled(columns, Cell {})
   column_seconds = stretch.length().float_seconds() / F64(columns)
   processors_per_tick = tick.float_seconds() / column_seconds
-  for id in track.members {
-    stint = entries[id].stint
+  for member in track.members {
+    stint = entries[member].stint
     spread(
       stint.from - stretch.from,
       stint.until - stretch.from,

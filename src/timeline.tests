@@ -1,6 +1,6 @@
 import ./ledger { Ledger, Sample, Sighting }
 import ./rollup { Ticks, Times }
-import ./roster
+import ./roster { Roster }
 
 // A script runs tiny helpers for 10 seconds, and then a compiler works for 10 more.
 fn build() -> Ledger {
@@ -31,9 +31,13 @@ fn build() -> Ledger {
   books
 }
 
+fn drawn(listed: Roster, stretch: Stretch, width: Width) -> Text {
+  draw(listed.entries, tracks.by_program(listed, 9), stretch, width)
+}
+
 test "estimates get a row and a look of their own" {
-  entries = roster.of(build().accounts())
-  expect draw(entries, tracks.by_program(entries, 9), Stretch.whole(20s), 59) == """
+  listed = roster.of(build().accounts())
+  expect drawn(listed, Stretch.whole(20s), 59) == """
     TIMELINE        |0s             |10s
     make            ································      0.00s
       gen\u{fffd}.sh       ▁▁▁▁▁▁▁▁▁▁▁▁▁▁▁▁                      1.00s
@@ -46,19 +50,18 @@ test "estimates get a row and a look of their own" {
 
 test "all of a stretch of time is drawn, and inside the picture" (from: u16, to: u16, columns: u8) {
   count = Int(columns) + 1
-  var drawn = 0.0
+  var total = 0.0
   spread(1ms * from, 1ms * to, 65.535 / F64(count), count, (column, part) => {
     expect 0 <= column < count and part >= 0.0
-    drawn += part
+    total += part
   })
 
-  expect (drawn - 1.0).abs() < 1e-6
+  expect (total - 1.0).abs() < 1e-6
 }
 
 test "rows fit the width, however long the build is" (width: Width, extra_seconds: u32) {
-  entries = roster.of(build().accounts())
-  lines =
-    draw(entries, tracks.by_program(entries, 9), Stretch.whole(20s + 1s * extra_seconds), width)
+  listed = roster.of(build().accounts())
+  lines = drawn(listed, Stretch.whole(20s + 1s * extra_seconds), width)
   for row in lines.lines().first_items(5) { expect unicode.display_width(row) <= width }
 }
 
@@ -66,8 +69,8 @@ test "a long total neither touches its picture nor overruns the width" {
   var books = Ledger.new()
   script = Sighting { pid: 5, parent_pid: 1, times: Times { children: 6_000_000 } }
   books.record(Sample { at: 1h, newcomers: [script] })
-  entries = roster.of(books.accounts())
-  picture = draw(entries, tracks.by_program(entries, 9), Stretch.whole(1h), 50)
+  listed = roster.of(books.accounts())
+  picture = drawn(listed, Stretch.whole(1h), 50)
   row = picture.lines()[2]
   expect row.ends_with("▓ ~1000m00.00s") and unicode.display_width(row) == 50
 }
@@ -86,8 +89,8 @@ expect axis(between(39m, 43m), 40) == "|39m      |40m      |41m      |42m"
 expect axis(between(1001ms, 1002ms), 40) == "|1.001s"
 
 fn picture_of(stretch: Stretch) -> Text {
-  entries = roster.within(roster.of(build().accounts()), stretch)
-  draw(entries, tracks.by_program(entries, 9), stretch, 57)
+  listed = roster.of(build().accounts()).within(stretch)
+  drawn(listed, stretch, 57)
 }
 
 test "a stretch fills the width, and its first sample's work is counted whole but not squeezed" {
@@ -130,8 +133,8 @@ test "seen work alone sets the scale, and an estimate above it is drawn full" (s
   }
 
   // This leaves a column for each second, after 16 for the label.
-  entries = roster.of(books.accounts())
-  lines = draw(entries, tracks.by_program(entries, 9), Stretch.whole(25s), 52).lines()
+  listed = roster.of(books.accounts())
+  lines = drawn(listed, Stretch.whole(25s), 52).lines()
   most = seconds.map(work => max(work.make, work.compiler)).max() else 0
   scale = max((most + 50) / 100, 1)
   expect lines[lines.size - 1].words().filter_map(word => word.to_int()) == [scale]

@@ -1,9 +1,9 @@
 // Groups the entries into the rows of the timeline.
-import ./roster { Entry }
+import ./roster { Entry, Roster }
 
 pub type Grouping = programs | processes
 
-// `members` are the ids of the entries that are drawn on it. `detail` is too long for a label.
+// `members` are the positions of its entries in the roster. `detail` is too long for a label.
 pub data Track { label: Text, members: List<Size>, detail: Text = "" }
 
 type Branch {
@@ -18,8 +18,8 @@ type Branch {
 
 // A build may start thousands of compilers, so this has one track for each program below each
 // other, as a flame graph does.
-pub fn by_program(entries: [Entry], rows: Int) -> List<Track> {
-  branches = grow_branches(entries)
+pub fn by_program(listed: Roster, rows: Int) -> List<Track> {
+  branches = filled_branches(listed)
 
   // A branch has no more work than its parent, and comes after it, so its parent is ranked first.
   ranked = List
@@ -42,7 +42,7 @@ pub fn by_program(entries: [Entry], rows: Int) -> List<Track> {
   with_others(tracks, others.flat_map(at => copy branches[at].members))
 }
 
-// A branch with no member in the stretch is only shown along with one below it, and takes a row
+// A branch with no members, as in a stretch, is only shown along with one below it, and takes a row
 // too.
 fn first_that_fit(branches: [Branch], ranked: [Size], rows: Int) -> Set<Size> {
   var shown = Set<Size>()
@@ -60,23 +60,12 @@ fn first_that_fit(branches: [Branch], ranked: [Size], rows: Int) -> Set<Size> {
   shown
 }
 
-fn grow_branches(entries: [Entry]) -> List<Branch> {
-  var branches = List<Branch>(), branch_of = List<Size>()
-  var places = Map<(Size?, Bool, Text), Size>()
-  for entry in entries {
-    program = entry.stint.program
-    parent = entry.parent.map(id => branch_of[id])
-    is_orphan = parent is none and entry.is_orphan
-    at: Size = same_program_above(branches, parent, program)
-      else places.get_or_insert((parent, is_orphan, program), branches.size)
-    if at == branches.size {
-      depth = if parent is some(above) { branches[above].depth + 1 } else { 0 }
-      branches.push(Branch { program, is_orphan, parent, depth })
-    }
-
-    if entry.is_in_stretch { branches[at].members.push(entry.id) }
-    branches[at].work += entry.stint.work()
-    branch_of.push(at)
+fn filled_branches(listed: Roster) -> List<Branch> {
+  var (branches, branch_of) = grow_branches(listed)
+  for at, entry in listed.entries {
+    edit branch = branches[branch_of[entry.id]]
+    branch.members.push(at)
+    branch.work += entry.stint.work()
   }
 
   for at in reverse 0..branches.size {
@@ -84,6 +73,27 @@ fn grow_branches(entries: [Entry]) -> List<Branch> {
   }
 
   branches
+}
+
+// Returns empty branches, and the position of the one that each entry belongs on, by its id.
+fn grow_branches(listed: Roster) -> (List<Branch>, Map<Size, Size>) {
+  var branches = List<Branch>(), branch_of = Map<Size, Size>()
+  var places = Map<(Size?, Bool, Text), Size>()
+  for id, node in listed.tree {
+    program = node.program
+    parent = listed.parent_of(node).map(above => branch_of[above])
+    is_orphan = parent is none and node.is_orphan
+    at: Size = same_program_above(branches, parent, program)
+      else places.get_or_insert((parent, is_orphan, program), branches.size)
+    if at == branches.size {
+      depth = if parent is some(above) { branches[above].depth + 1 } else { 0 }
+      branches.push(Branch { program, is_orphan, parent, depth })
+    }
+
+    branch_of[id] = at
+  }
+
+  (branches, branch_of)
 }
 
 // Recursive makes share one track, and so do a script and its subshells.
@@ -102,12 +112,11 @@ fn label(branch: Branch) -> Text {
 
 // Has a track for each of the busiest processes, in the order that they were found.
 pub fn by_process(entries: [Entry], rows: Int) -> List<Track> {
-  ids = entries.filter_map(entry => if entry.is_in_stretch { some(entry.id) } else { none })
-  ranked = ids.sorted_by(id => -entries[id].stint.work())
+  ranked = List.filled_by(entries.size, at => Size(at)).sorted_by(at => -entries[at].stint.work())
   kept = ranked.first_items(rows).sorted()
-  tracks = kept.map(id => {
-    stint = entries[id].stint
-    Track { label: "{entries[id].pid} {stint.program}", members: [id], detail: stint.command_line }
+  tracks = kept.map(at => {
+    stint = entries[at].stint
+    Track { label: "{entries[at].pid} {stint.program}", members: [at], detail: stint.command_line }
   })
 
   with_others(tracks, ranked[kept.size..])

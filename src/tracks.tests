@@ -1,7 +1,6 @@
 import ./family
 import ./ledger { Account, Ledger, Sample, Sighting }
 import ./rollup { Ticks, Times }
-import ./stint { Stint }
 
 // Each process is its program, its parent's number and its times. They're numbered from 10.
 fn accounts_with(processes: [(Text, Int, Times)]) -> List<Account> {
@@ -14,17 +13,15 @@ fn accounts_with(processes: [(Text, Int, Times)]) -> List<Account> {
   books.accounts()
 }
 
-fn entries_with(processes: [(Text, Int, Times)]) -> List<Entry> {
-  roster.of(accounts_with(processes))
-}
+fn roster_with(processes: [(Text, Int, Times)]) -> Roster { roster.of(accounts_with(processes)) }
 
 // The same, where all of the work was seen.
-fn entries_of(processes: [(Text, Int, Ticks)]) -> List<Entry> {
-  entries_with(processes.map(((program, parent_pid, own)) => (program, parent_pid, Times { own })))
+fn roster_of_seen(processes: [(Text, Int, Ticks)]) -> Roster {
+  roster_with(processes.map(((program, parent_pid, own)) => (program, parent_pid, Times { own })))
 }
 
-fn build() -> List<Entry> {
-  entries_of([
+fn build() -> Roster {
+  roster_of_seen([
     ("make", 1, 0),
     ("gcc", 10, 0),
     ("sh -c", 10, 1),
@@ -43,7 +40,7 @@ expect labels(by_program(build(), 9))
 
 expect labels(by_program(build(), 3)) == ["make ×2", "  gcc ×2", "    cc1 ×2", "(2 others)"]
 
-expect labels(by_process(build(), 3)) == ["15 cc1", "16 cc1", "17 make", "(5 others)"]
+expect labels(by_process(build().entries, 3)) == ["15 cc1", "16 cc1", "17 make", "(5 others)"]
 
 fn labels_under(pid: Int) -> List<Text> {
   accounts = accounts_with([
@@ -55,7 +52,7 @@ fn labels_under(pid: Int) -> List<Text> {
     ("cc", 14, Times {}),
   ])
 
-  labels(by_program(roster.only(roster.of(accounts), family.of(accounts, pid).members), 9))
+  labels(by_program(roster.of(accounts).only(family.of(accounts, pid).members), 9))
 }
 
 // A chosen process is unindented, and only an orphan if it always was. Nobody joins a row above it.
@@ -65,23 +62,24 @@ expect labels_under(14) == ["server (orphan)", "  cc"]
 expect labels_under(15) == ["cc"]
 
 test "every process is on exactly one track" (processes: List<(u8, u8, u8)>, rows: u8) {
-  entries = entries_of(
+  listed = roster_of_seen(
     processes.map(((name, parent, own)) => ("{name % 4}", 9 + Int(parent % 8), Ticks(own)))
   )
-  for tracks in [by_program(entries, rows % 8), by_process(entries, rows % 8)] {
-    expect tracks.flat_map(track => copy track.members).sorted() == entries.map(entry => entry.id)
+  for tracks in [by_program(listed, rows % 8), by_process(listed.entries, rows % 8)] {
+    expect tracks.flat_map(track => copy track.members).sorted()
+      == listed.entries.map(entry => entry.id)
   }
 }
 
 test "a script with tiny helpers keeps its row beside a compiler that was seen doing more" {
-  entries = entries_with([
+  listed = roster_with([
     ("build.sh", 1, Times {}),
     ("cc.pl", 10, Times { own: 60 }),
     ("gen.pl", 10, Times { own: 20, children: 50 }),
   ])
 
-  expect labels(by_process(entries, 1)) == ["12 gen.pl", "(2 others)"]
-  expect labels(by_program(entries, 2)) == ["build.sh", "  gen.pl", "(1 other)"]
+  expect labels(by_process(listed.entries, 1)) == ["12 gen.pl", "(2 others)"]
+  expect labels(by_program(listed, 2)) == ["build.sh", "  gen.pl", "(1 other)"]
 }
 
 // The work on each of a full timeline's rows, with that of the rows that are indented below it.
@@ -112,44 +110,47 @@ test "the rows that are kept have the most work, seen and estimated together" (
   processes: List<Started>,
   rows: Rows,
 ) {
-  entries = entries_with(processes.map(process => {
+  listed = roster_with(processes.map(process => {
     times = Times { own: process.own, children: process.children }
     ("{process.name % 4}", 9 + Int(process.parent % 8), times)
   }))
 
-  expect_busiest(by_process(entries, rows), by_process(entries, entries.size), rows, entries)
-  expect_busiest(by_program(entries, rows), by_program(entries, entries.size), rows, entries)
+  size = listed.entries.size
+  expect_busiest(
+    by_process(listed.entries, rows),
+    by_process(listed.entries, size),
+    rows,
+    listed.entries,
+  )
+  expect_busiest(by_program(listed, rows), by_program(listed, size), rows, listed.entries)
 }
 
-// The same entries, in a stretch that has just some of them.
-fn only(entries: [Entry], ids: [Int]) -> List<Entry> {
-  entries.map(entry => {
-    if ids.has(entry.id) { return entry }
-    var stint = Stint.new(0s)
-    stint.program = entry.stint.program
-    Entry { ..entry, stint, is_in_stretch: false }
-  })
+// The same roster, in a stretch that has just some of its entries.
+fn in_stretch(listed: Roster, ids: [Int]) -> Roster {
+  Roster { ..listed, entries: listed.entries.filter(entry => ids.has(entry.id)) }
 }
 
 test "a row with no process in the stretch is only shown above one that's shown" {
-  entries = only(build(), [6, 7])
-  expect labels(by_program(entries, 9)) == ["make", "  gcc", "    cc1", "make (orphan)"]
-  expect labels(by_program(entries, 3)) == ["make", "  gcc", "    cc1", "(1 other)"]
-  expect labels(by_program(entries, 2)) == ["(2 others)"]
-  expect labels(by_process(entries, 9)) == ["16 cc1", "17 make"]
-  expect labels(by_program(only(build(), [7]), 9)) == ["make (orphan)"]
+  listed = in_stretch(build(), [6, 7])
+  expect labels(by_program(listed, 9)) == ["make", "  gcc", "    cc1", "make (orphan)"]
+  expect labels(by_program(listed, 3)) == ["make", "  gcc", "    cc1", "(1 other)"]
+  expect labels(by_program(listed, 2)) == ["(2 others)"]
+  expect labels(by_process(listed.entries, 9)) == ["16 cc1", "17 make"]
+  expect labels(by_program(in_stretch(build(), [7]), 9)) == ["make (orphan)"]
 }
 
 test "just the stretch's processes are on a track, and an empty track has one below it" (
   processes: List<(u8, u8, u8, Bool)>,
   rows: Rows,
 ) {
-  all = entries_of(
+  all = roster_of_seen(
     processes.map(((name, parent, own, _)) => ("{name % 4}", 9 + Int(parent % 8), Ticks(own)))
   )
-  ids = all.map(entry => Int(entry.id)).filter(id => processes[id].3)
-  for tracks in [by_program(only(all, ids), rows), by_process(only(all, ids), rows)] {
-    expect tracks.flat_map(track => track.members.map(id => Int(id))).sorted() == ids
+  ids = all.entries.map(entry => Int(entry.id)).filter(id => processes[id].3)
+  listed = in_stretch(all, ids)
+  for tracks in [by_program(listed, rows), by_process(listed.entries, rows)] {
+    expect tracks.flat_map(track => track.members.map(at => Int(listed.entries[at].id))).sorted()
+      == ids
     expect tracks.count(track => not track.label.contains("other")) <= rows
     indents = tracks.map(track => track.label.size - track.label.trim_start().size)
     for at, track in tracks {
