@@ -14,6 +14,7 @@ import ./relay
 import ./report
 import ./run_file
 import ./runner { Run }
+import ./scope { Scope }
 import ./stretch { Stretch }
 import ./timeline
 import ./tracks
@@ -234,7 +235,7 @@ fn report_saved(path: Path, options: Options) -> u8 {
     }
   }
 
-  text = report.text(run, options.look(), stretch, under)
+  text = report.text(run, options.look(), Scope { stretch, family: under })
   if options.out is some(out) {
     return if deliver(text, out.path()) { 0 } else { own_failure }
   }

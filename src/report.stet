@@ -2,25 +2,27 @@
 import printf
 import unicode
 import ./amounts { estimate, share, time }
-import ./balance
-import ./family { Family }
 import ./programs { Program }
 import ./rollup { tick }
 import ./roster { Roster }
 import ./runner { Run }
+import ./scope { Scope, Selection }
 import ./stretch { Stretch }
+import ./sum
 import ./timeline
 import ./tracks
 
 // `rows` is the most that each section lists one by one.
 pub data Look { grouping: tracks.Grouping, rows: Int, width: timeline.Width }
 
-pub fn text(run: Run, look: Look, stretch: Stretch? = none, under: Family? = none) -> Text {
+pub fn text(run: Run, look: Look, scope: Scope = Scope {}) -> Text {
+  // The opening lines describe the whole run, whatever the scope.
   whole_run = roster.of(run.books.accounts())
-  opening = heading(run) + warnings(whole_run) + showing(stretch) + showing_family(under)
-  in_stretch = if stretch is some(chosen) { whole_run.within(chosen) } else { whole_run }
-  stretch_work = stretch.map(_ => work_in(in_stretch.entries))
-  shown = if under is some(chosen) { in_stretch.only(chosen.members) } else { in_stretch }
+  opening = heading(run) + warnings(whole_run) + showing(scope)
+
+  // The other sections describe what's shown, and the sum then adds what was left out.
+  Selection { shown, left_out } = scope.select(whole_run)
+  span = scope.stretch else Stretch.whole(run.books.sampled_at)
   busiest = programs.of(shown)
   rows = match look.grouping {
     :programs => tracks.by_program(shown, look.rows)
@@ -29,16 +31,11 @@ pub fn text(run: Run, look: Look, stretch: Stretch? = none, under: Family? = non
 
   sections = [
     opening,
-    timeline.draw(
-      shown.entries,
-      rows,
-      stretch else Stretch.whole(run.books.sampled_at),
-      look.width,
-    ),
+    timeline.draw(shown.entries, rows, span, look.width),
     command_lines(rows),
     by_program(busiest, look.rows),
     findings(shown, busiest),
-    sum(run, stretch_work, under.map(_ => work_in(shown.entries))),
+    sum.text(run, left_out),
   ]
 
   sections.filter(section => not section.is_empty()).join("\n")
@@ -74,14 +71,18 @@ fn warnings(listed: Roster) -> Text {
   lines
 }
 
-fn showing(stretch: Stretch?) -> Text {
-  chosen = stretch else return ""
-  "Showing {time(chosen.from)} to {time(chosen.to)}.\n"
-}
+fn showing(scope: Scope) -> Text {
+  var lines = ""
+  if scope.stretch is some(chosen) {
+    lines.add("Showing {time(chosen.from)} to {time(chosen.to)}.\n")
+  }
 
-fn showing_family(under: Family?) -> Text {
-  chosen = under else return ""
-  "Showing {chosen.pid} {printf.replace_control_chars(chosen.program)} and all below it.\n"
+  if scope.family is some(chosen) {
+    name = printf.replace_control_chars(chosen.program)
+    lines.add("Showing {chosen.pid} {name} and all below it.\n")
+  }
+
+  lines
 }
 
 fn command_lines(rows: [tracks.Track]) -> Text {
@@ -149,56 +150,4 @@ fn findings(listed: Roster, busiest: [Program]) -> Text {
   }
 
   lines
-}
-
-// The usage at exit is finer than the rest. If each row were rounded by itself, they might not add
-// up.
-fn whole_ticks(usage: Duration) -> Duration { tick * (usage.micros() / tick.micros()) }
-
-data Work { seen: Duration, estimated: Duration }
-
-fn work_in(entries: [roster.Entry]) -> Work {
-  Work {
-    seen: tick * entries.sum(entry => entry.stint.seen),
-    estimated: tick * entries.sum(entry => entry.stint.estimated),
-  }
-}
-
-fn sum(run: Run, in_stretch: Work? = none, in_family: Work? = none) -> Text {
-  totals = balance.of(run.books, whole_ticks(run.command_usage + run.orphan_usage))
-  everyone = in_stretch else Work { seen: totals.seen, estimated: totals.estimated }
-  work = in_family else everyone
-  whole = work.seen + work.estimated
-  var rows: List<List<Text>> = [
-    ["Seen in samples", time(work.seen), share(work.seen, 0s, whole)],
-    ["Estimated", estimate(work.estimated), share(0s, work.estimated, whole)],
-  ]
-
-  if in_family is not none {
-    rows.push(["Seen in other processes", time(everyone.seen - work.seen)])
-    rows.push(["Estimated in other processes", estimate(everyone.estimated - work.estimated)])
-  }
-
-  if in_stretch is not none {
-    rows.push(["Seen at other times", time(totals.seen - everyone.seen)])
-    rows.push(["Estimated at other times", estimate(totals.estimated - everyone.estimated)])
-  }
-
-  if not run.books.open.is_empty() {
-    left = run.books.open.size.with_noun("process", "processes")
-    rows.push(["Less {left} left running", time(0s - totals.left_running)])
-  }
-
-  if totals.discarded > 0s {
-    rows.push(["Less never waited for", time(0s - totals.discarded)])
-  }
-
-  rows.push(["Unexplained", time(totals.unexplained)])
-  rows.push(["Reported at exit", time(totals.reported)])
-  if run.orphan_usage > 0s {
-    rows.push(["  by the command", time(run.command_usage)])
-    rows.push(["  by its orphans", time(totals.reported - whole_ticks(run.command_usage))])
-  }
-
-  "THE SUM\n{unicode.format_table(rows, [:left, :right, :right])}"
 }

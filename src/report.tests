@@ -2,6 +2,7 @@ import ./builds {
   Birth, Build, Change, Growth, Name, Narrow, Round, Rows, cells, estimated_in, figure, run_of,
   section, seen_in,
 }
+import ./family
 import ./ledger { Account, Ledger, Sample, Sighting }
 import ./rollup { Ticks, Times }
 
@@ -33,7 +34,7 @@ test "the sum shows each part, and what's left over" {
     Some readings were missed: oh
 
     """
-  expect sum(run) == """
+  expect sum.text(run, []) == """
     THE SUM
     Seen in samples               3.00s   60%
     Estimated                    ~2.00s  ~40%
@@ -47,7 +48,8 @@ test "the sum shows each part, and what's left over" {
     """
 
   // Counting too much wouldn't be hidden either.
-  expect sum(Run { ..run, command_usage: 2s }).contains("Unexplained                  -0.99s")
+  expect sum.text(Run { ..run, command_usage: 2s }, [])
+    .contains("Unexplained                  -0.99s")
 }
 
 test "the rows add up when the usage isn't in whole hundredths" {
@@ -55,16 +57,17 @@ test "the rows add up when the usage isn't in whole hundredths" {
   books.record(Sample { at: 1s, newcomers: [sighting(5, 1, 5)] })
   books.record(Sample { at: 2s, known: [none] })
 
-  expect sum(Run { ending: :exited(0), books, command_usage: 17ms, orphan_usage: 18ms }) == """
-    THE SUM
-    Seen in samples    0.05s  100%
-    Estimated         ~0.00s    0%
-    Unexplained       -0.02s
-    Reported at exit   0.03s
-      by the command   0.01s
-      by its orphans   0.02s
+  expect sum.text(Run { ending: :exited(0), books, command_usage: 17ms, orphan_usage: 18ms }, [])
+    == """
+      THE SUM
+      Seen in samples    0.05s  100%
+      Estimated         ~0.00s    0%
+      Unexplained       -0.02s
+      Reported at exit   0.03s
+        by the command   0.01s
+        by its orphans   0.02s
 
-    """
+      """
 }
 
 fn named(program: Str, process: Sighting) -> Sighting { Sighting { ..process, program } }
@@ -371,7 +374,7 @@ test "a stretch has its own work and processes, below the whole run's first line
   books.record(Sample { at: 3s, known: [none, none, none] })
   run = Run { ending: :exited(0), books, command_usage: 9470ms, trouble: "oh" }
   look = Look { grouping: :programs, rows: 9, width: 57 }
-  expect text(run, look, Stretch.between(1500ms, 1h, end: 3s)) == """
+  expect text(run, look, Scope { stretch: Stretch.between(1500ms, 1h, end: 3s) }) == """
     The command exited with 0. In 3.00s, 3 samples saw 6 processes, at a cost of 0.00s.
     Some readings were missed: oh
     pool ignores SIGCHLD, so the work of its brief children is in no figure.
@@ -425,7 +428,7 @@ test "however a run is cut, each program's three figures add up to the whole run
   add_figures(edit whole, text(run, look))
   for to in cuts.keys().sorted().map(cut => 500ms * cut) + [1h] {
     if Stretch.between(from, to, run.books.sampled_at) is some(stretch) {
-      add_figures(edit parts, text(run, look, stretch))
+      add_figures(edit parts, text(run, look, Scope { stretch }))
     }
 
     from = to
@@ -449,7 +452,7 @@ test "a stretch has what its samples added to each program" (
   look = Look { grouping: :programs, rows: Name.all.size, width: 100 }
   var added = Map<(Text, Int), Int>(), expected = Map<(Text, Int), Int>()
   add_figures(edit added, text(stopped_before(from, build).0, look))
-  add_figures(edit added, text(run, look, stretch))
+  add_figures(edit added, text(run, look, Scope { stretch }))
   later = if to >= 2 * build.rounds.size { run } else { stopped_before(to, build).0 }
   add_figures(edit expected, text(later, look))
   expect added == expected
@@ -466,7 +469,7 @@ test "a stretch's report marks every estimate, and adds up to the usage at exit"
   (run, shown) = run_of(build)
   stretch = Stretch.between(500ms * min(a, b), 500ms * max(a, b), run.books.sampled_at) else return
   look = Look { grouping, rows, width }
-  (report, whole) = (text(run, look, stretch), text(run, look))
+  (report, whole) = (text(run, look, Scope { stretch }), text(run, look))
   expect report.starts_with("{whole.cut_text("\n\n").0}\nShowing ")
 
   sums = section(report, "THE SUM").map(line => cells(line))
@@ -518,7 +521,7 @@ fn run_with_library() -> Run {
 }
 
 fn text_under(pid: Int, run: Run, look: Look, stretch: Stretch? = none) -> Text {
-  text(run, look, stretch, family.of(run.books.accounts(), pid))
+  text(run, look, Scope { stretch, family: family.of(run.books.accounts(), pid) })
 }
 
 test "a family has its own rows, shares and findings, below the whole run's first lines" {
@@ -624,7 +627,7 @@ test "a narrowed report has its family's work, marks every estimate, and adds up
   }
 
   look = Look { grouping, rows, width }
-  (report, wider) = (text_under(chosen.pid, run, look, stretch), text(run, look, stretch))
+  (report, wider) = (text_under(chosen.pid, run, look, stretch), text(run, look, Scope { stretch }))
   expect report.starts_with(
     "{wider.cut_text("\n\n").0}\nShowing {chosen.pid} {chosen.program} and all below it.\n\n"
   )

@@ -90,6 +90,9 @@ pub fn Roster.only(self, members: [Bool]) -> Roster {
   }
 }
 
+pub fn Roster.seen(self) -> Int { @entries.sum(entry => entry.stint.seen) }
+pub fn Roster.estimated(self) -> Int { @entries.sum(entry => entry.stint.estimated) }
+
 // The id of the entry that started this one, if that's still in the tree.
 pub fn Roster.parent_of(self, node: Node) -> Size? {
   parent = try node.parent
