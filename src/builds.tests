@@ -1,7 +1,7 @@
 // Generates builds, and reads their reports back as a person would.
 import ./ledger { Ledger, Sample, Sighting }
 import ./rollup { Times }
-import ./runner { Run }
+import ./run { Run }
 
 // The larger amounts take the figures past a minute, and past the width of their columns.
 pub type Scale = ticks | minutes | days

@@ -13,7 +13,8 @@ import ./family { Family }
 import ./relay
 import ./report
 import ./run_file
-import ./runner { Run }
+import ./run { Run }
+import ./runner
 import ./scope { Scope }
 import ./stretch { Stretch }
 import ./timeline

@@ -5,7 +5,7 @@ import ./amounts { estimate, share, time }
 import ./programs { Program }
 import ./rollup { tick }
 import ./roster { Roster }
-import ./runner { Run }
+import ./run { Run }
 import ./scope { Scope, Selection }
 import ./stretch { Stretch }
 import ./sum

@@ -2,7 +2,7 @@
 import bytes
 import crc
 import io
-import ./runner { Run }
+import ./run { Run }
 
 const first_line = "accountant run\n"
 

@@ -2,7 +2,7 @@ import ./builds { Build, Narrow, Rows, run_of }
 import ./ledger { Ledger, Sample, Sighting }
 import ./report { Look }
 import ./rollup { Times }
-import ./runner { Ending }
+import ./run { Ending }
 import ./tracks { Grouping }
 
 test "a loaded run gives the report that the live one would have" (

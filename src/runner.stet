@@ -1,5 +1,4 @@
 // Runs the command, samples it until it ends, and collects what the kernel reports at each exit.
-import bytes { Bytes }
 import exec
 import io
 import sockets { SignalQueue }
@@ -10,28 +9,13 @@ import ./ignored
 import ./ledger { Ledger }
 import ./procfs { Kernel, Procfs }
 import ./relay
+import ./run { Ending, Run }
 import ./sampler { Sampler }
 import ./stat
 import ./witness { Witness }
 
 // What to do about the orphans that are still running when the command exits.
 pub type Orphans = leave | wait
-
-pub type Ending = exited(u8) | killed(Int)
-
-pub data Run {
-  ending: Ending,
-  books: Ledger,
-  // The processor time of the command and of all that was waited for below it.
-  command_usage: Duration,
-  // The same for the orphans that ended during the run, which the command's usage leaves out.
-  orphan_usage: Duration = 0s,
-  own_usage: Duration = 0s,
-  // Why some readings were missed.
-  trouble: Text? = none,
-}
-
-pub Run is Bytes { is_saved = true }
 
 pub type CannotStart = missing | not_runnable | failed(system.FsError) | cannot_sample(Text)
 
@@ -45,14 +29,6 @@ type Runner {
   books: Ledger = Ledger.new(),
   orphan_usage: Duration = 0s,
   next_sample: MonotonicTime,
-}
-
-// The exit code that a shell would give.
-pub fn Ending.code(self) -> u8 {
-  match self {
-    :exited(code) => code
-    :killed(signal) => u8(128 + signal)
-  }
 }
 
 // The command gets all that it would have had from the shell, including the terminal and the

@@ -2,7 +2,7 @@ import ./fake_kernel { FakeKernel, Habits, Truth, accountant_pid, position_of }
 import ./ledger { Account, Ledger }
 import ./report
 import ./roster
-import ./runner { Run }
+import ./run { Run }
 
 fn real_process(account: Account) -> Size { position_of(account.latest.program) }
 

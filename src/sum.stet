@@ -3,7 +3,7 @@ import unicode
 import ./amounts { estimate, share, time }
 import ./balance
 import ./rollup { tick }
-import ./runner { Run }
+import ./run { Run }
 import ./scope { LeftOut }
 
 // The first two rows have all of the run's work but what's left out.

@@ -6,7 +6,7 @@ import tasks
 import /src/ledger { Ledger, Sample, Sighting }
 import /src/rollup { Times }
 import /src/run_file
-import /src/runner { Run }
+import /src/run { Run }
 
 // A test suite runs for over an hour. Each test is a program of its own, and is in ten samples.
 fn large_run() -> Run {
