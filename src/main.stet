@@ -10,11 +10,12 @@ import sockets
 import system
 import unix
 import ./family { Family }
+import ./launch { CannotStart }
 import ./relay
 import ./report
 import ./run_file
 import ./run { Run }
-import ./runner
+import ./runner { CannotSample }
 import ./scope { Scope }
 import ./stretch { Stretch }
 import ./timeline
@@ -186,10 +187,10 @@ fn report_live(command: cli.Setting, arguments: [Text], options: Options) -> u8 
     options.orphans else :leave,
   ) catch e {
     return match e {
-      :missing => io.report(not_found, "accountant: {name}: command not found")
-      :not_runnable => io.report(cannot_run, "accountant: {name}: not a program")
-      :failed(reason) => io.report(cannot_run, "accountant: {name}: {reason}")
-      :cannot_sample(why) => io.report(own_failure, "accountant: {system.unquoted_line(why)}")
+      CannotStart(:missing) => io.report(not_found, "accountant: {name}: command not found")
+      CannotStart(:not_runnable) => io.report(cannot_run, "accountant: {name}: not a program")
+      CannotStart(:failed(reason)) => io.report(cannot_run, "accountant: {name}: {reason}")
+      CannotSample { why } => io.report(own_failure, "accountant: {system.unquoted_line(why)}")
     }
   }
 

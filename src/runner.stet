@@ -2,10 +2,10 @@
 import exec
 import io
 import sockets { SignalQueue }
-import system
 import tasks
 import unix { SignalKind }
 import ./ignored
+import ./launch { Launch }
 import ./ledger { Ledger }
 import ./procfs { Kernel, Procfs }
 import ./relay
@@ -17,7 +17,8 @@ import ./witness { Witness }
 // What to do about the orphans that are still running when the command exits.
 pub type Orphans = leave | wait
 
-pub type CannotStart = missing | not_runnable | failed(system.FsError) | cannot_sample(Text)
+// What this machine lacks.
+pub data CannotSample { why: Text }
 
 type Runner {
   pace: Duration,
@@ -29,48 +30,6 @@ type Runner {
   books: Ledger = Ledger.new(),
   orphan_usage: Duration = 0s,
   next_sample: MonotonicTime,
-}
-
-// The command gets all that it would have had from the shell, including the terminal and the
-// descriptors of make's jobserver.
-fn start(command: Command) -> exec.Child {
-  options = exec.Start {
-    input: :inherit,
-    output: :inherit,
-    error: :inherit,
-    group: :inherit,
-    passes_inherited_fds: true,
-    env: stet_variables(),
-  }
-
-  match exec.start(command, options) {
-    :started(child) => child
-    :not_runnable => fail CannotStart.not_runnable
-    :failed(:missing) => fail CannotStart.missing
-    :failed(reason) => fail CannotStart.failed(reason)
-  }
-}
-
-// The kernel won't run a script that has no #! line, so a shell is asked to.
-fn start_by_shell(program: Setting, arguments: [Text]) -> exec.Child {
-  words: List<Text> = ["-c", `exec "$0" "$@"`, "{program}"]
-  start(exec.any_program("/bin/sh", words + arguments)) catch _ { fail CannotStart.not_runnable }
-}
-
-// A child only gets these if they're named, and the build may be of a Stet program.
-fn stet_variables() -> List<exec.Variable> {
-  Env.names().filter(name => name.starts_with("STET_")).filter_map(name => {
-    exec.Variable { name: system.any_setting(name), value: copy Str(try Env.get_any(name)) }
-  })
-}
-
-// A soft limit on processor time is meant for the build. If the sampling passed it, this program
-// would get SIGXCPU, and pass it on. Call this once the command has inherited the limit.
-fn lift_own_time_limit() {
-  :ok(soft, hard) = Process.resource_limit(:cpu) else panic("a process can read its own limits")
-  if soft != hard and ProcessControl.set_resource_limit(:cpu, hard, hard) is :failed(reason) {
-    Log.line("accountant: couldn't lift its own limit on processor time: {reason}")
-  }
 }
 
 // Waits for a child that has already exited.
@@ -90,15 +49,15 @@ fn collect(child: exec.Child) -> (Ending, Duration) {
 fn prepare() -> List<Int> {
   pid = Process.pid()
   _ = io.read("/proc/{pid}/task/{pid}/children") catch e {
-    fail CannotStart.cannot_sample("it needs a kernel with CONFIG_PROC_CHILDREN: {e.unquoted()}")
+    fail CannotSample { why: "it needs a kernel with CONFIG_PROC_CHILDREN: {e.unquoted()}" }
   }
 
   if Exec.adopt_orphans() is :failed(reason) {
-    fail CannotStart.cannot_sample("it can't adopt orphans: {reason}")
+    fail CannotSample { why: "it can't adopt orphans: {reason}" }
   }
 
-  :ok(children) =
-    Procfs.children(pid, true) else fail CannotStart.cannot_sample("it can't list its own children")
+  :ok(children) = Procfs.children(pid, true)
+    else fail CannotSample { why: "it can't list its own children" }
 
   children
 }
@@ -106,15 +65,13 @@ fn prepare() -> List<Int> {
 pub fn run(program: Setting, arguments: [Text], pace: Duration, orphans: Orphans) -> Run {
   // This comes first, so that its descriptors are counted as in use.
   shell = witness.start(relay.relayed)
-  kernel = Kernel.new() catch e {
-    fail CannotStart.cannot_sample("it needs /proc: {e.message}")
-  }
+  kernel = Kernel.new() catch e { fail CannotSample { why: "it needs /proc: {e.message}" } }
 
   ignored_signals = ignored.signals() catch e {
-    fail CannotStart.cannot_sample("it needs /proc: {e.unquoted()}")
+    fail CannotSample { why: "it needs /proc: {e.unquoted()}" }
   }
 
-  command = ignored.command(program, arguments, ignored_signals)
+  command = Launch(program, arguments, ignored_signals)
   with Procfs = take kernel {
     strangers = prepare()
     var runner = Runner {
@@ -127,8 +84,7 @@ pub fn run(program: Setting, arguments: [Text], pace: Duration, orphans: Orphans
 
     // A build that's interrupted still gets its report.
     sockets.receive_signals(relay.relayed, signals => {
-      child = start(command) catch :not_runnable { start_by_shell(program, arguments) }
-      lift_own_time_limit()
+      child = command.start()
       (_, is_interrupted) = tasks.race(
         () => runner.follow(child),
         () => pass_on_signals(
