@@ -122,7 +122,7 @@ fn leaving_no_draft(path: Path, save: fn() fails io.Error) {
   found = io.stat(path) catch _ { none }
   if found is some(target) and target.kind is not :file { return save() }
 
-  (_, received) = sockets.until_signal([:int, :quit, :term, :hup], 5s, () => as_cleanup(save))
+  (_, received) = sockets.until_signal(relay.interruptions, 5s, () => as_cleanup(save))
   if received is some(signal) { Signals.exit_with_signal(signal) }
 }
 

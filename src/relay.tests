@@ -16,7 +16,7 @@ fn passed_on(sendings: [Sending]) -> List<SignalKind> {
   var unheard = sendings.filter(sending => sending.to_group is not none)
   sockets.receive_signals(relayed, signals => {
     tasks.limit_waits(1s * (sendings.size + 2), () => {
-      run(
+      receive_each(
         signals,
         () => hear(edit unheard, Clock.monotonic() - began),
         (kind, is_owed) => {

@@ -3,7 +3,7 @@ import exec
 import io
 import sockets { SignalQueue }
 import tasks
-import unix { SignalKind }
+import unix
 import ./ignored
 import ./launch { Launch }
 import ./ledger { Ledger }
@@ -11,8 +11,7 @@ import ./procfs { Kernel, Procfs }
 import ./relay
 import ./run { Ending, Run }
 import ./sampler { Sampler }
-import ./stat
-import ./witness { Witness }
+import ./witness
 
 // What to do about the orphans that are still running when the command exits.
 pub type Orphans = leave | wait
@@ -87,12 +86,7 @@ pub fn run(program: Setting, arguments: [Text], pace: Duration, orphans: Orphans
       child = command.start()
       (_, is_interrupted) = tasks.race(
         () => runner.follow(child),
-        () => pass_on_signals(
-          child,
-          signals,
-          shell.map(started => Witness.of(started)),
-          ignored_signals,
-        ),
+        () => relay.pass_on(child, signals, shell, ignored_signals),
       )
 
       // Whoever interrupts a build doesn't want to wait for its orphans.
@@ -100,46 +94,6 @@ pub fn run(program: Setting, arguments: [Text], pace: Duration, orphans: Orphans
       runner.finish(child, signals)
     })
   }
-}
-
-fn is_interruption(signal: SignalKind) -> Bool { signal is :int | :quit | :term | :hup }
-
-// Runs until its task is canceled, and returns whether the build was interrupted.
-fn pass_on_signals(
-  command: exec.Child,
-  signals: SignalQueue,
-  take witness_if_any: Witness?,
-  ignored_signals: [SignalKind],
-) -> Bool {
-  var listener = witness_if_any, is_interrupted = false
-  relay.run(
-    signals,
-    () => sent_to_group(edit listener, ignored_signals),
-    (kind, is_owed) => {
-      if is_interruption(kind) { is_interrupted = true }
-      if (is_owed or has_left_group(command))
-          and Exec.signal(command, kind, false) is :failed(reason) {
-        Log.line("accountant: couldn't pass a signal on to the command: {reason}")
-      }
-    },
-  )
-
-  is_interrupted
-}
-
-// Where the witness can't tell, Ctrl-C and Ctrl-\ are taken to come from the terminal, which sends
-// them to the whole group.
-fn sent_to_group(edit listener: Witness?, ignored_signals: [SignalKind]) -> List<SignalKind> {
-  keys: List<SignalKind> = [:int, :quit]
-  edit listening = listener else return keys
-  (listening.heard() else return keys) + keys.filter(kind => ignored_signals.has(kind))
-}
-
-// A command such as `timeout` starts a group of its own. If /proc won't say, it has probably
-// stayed.
-fn has_left_group(command: exec.Child) -> Bool {
-  line = io.read("/proc/{Exec.pid(command)}/stat") catch _ { return false }
-  stat.parse(line) is some(now) and now.group != Process.identity().process_group
 }
 
 fn Runner.follow(edit self, command: exec.Child) {
@@ -177,7 +131,7 @@ fn Runner.wait_for_orphans(edit self, signals: SignalQueue) {
       @next_sample = Clock.monotonic() + 1ms
     }
 
-    if @rest(time => signals.next(time) is some(kind) and is_interruption(kind)) { return }
+    if @rest(time => signals.next(time) is some(kind) and relay.interruptions.has(kind)) { return }
     @sample()
   }
 }
