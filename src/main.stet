@@ -10,6 +10,7 @@ import sockets
 import system
 import unix
 import ./family { Family }
+import ./follower
 import ./launch { CannotStart }
 import ./relay
 import ./report
@@ -59,7 +60,7 @@ spec fn Options.names_to_write(self, path: Path) -> Bool {
 data Options {
   every: Pace?,  // how often to sample (50ms by default)
   // whether to wait for processes that outlive the command (leave by default)
-  orphans: runner.Orphans?,
+  orphans: follower.Orphans?,
   timeline: tracks.Grouping = :programs,  // what the timeline has a row for
   rows: Rows = 25,  // the most rows to show in each part of the report
   width: timeline.Width?,  // the timeline's width, if not the terminal's

@@ -26,7 +26,7 @@ fn expect_honest(books: Ledger, truth: [Truth]) {
   }
 }
 
-// Samples a random build to its end, as the runner does, and checks the books after each sample.
+// Samples a random build to its end, as the follower does, and checks the books after each sample.
 fn follow_build(edit kernel: FakeKernel) -> Ledger {
   with Procfs = edit kernel {
     var sampler = Sampler.new(accountant_pid, []), books = Ledger.new()
