@@ -9,18 +9,13 @@ import io
 import sockets
 import system
 import unix
-import ./family { Family }
-import ./follower
 import ./launch { CannotStart }
+import ./options { CommandLine, Options, refusal }
 import ./relay
 import ./report
 import ./run_file
 import ./run { Run }
 import ./runner { CannotSample }
-import ./scope { Scope }
-import ./stretch { Stretch }
-import ./timeline
-import ./tracks
 
 // The limits can't name the options' files (see package.stet), so these claims do. There are three
 // ways to write a file, and each is only given the path that follows -o or --save.
@@ -49,73 +44,19 @@ spec fn opens_no_file(start: exec.Start) -> Bool {
 }
 
 spec fn was_named(path: Path) -> Bool {
-  (any cli.read<CommandLine> returned line { line.options.names_to_write(path) })
-    or any cli.read<Options> returned options { options.names_to_write(path) }
+  (any cli.read<CommandLine> returned line { names_to_write(line.options, path) })
+    or any cli.read<Options> returned options { names_to_write(options, path) }
 }
 
-spec fn Options.names_to_write(self, path: Path) -> Bool {
-  (@out is some(out) and out.path() == path) or (@save is some(file) and file.path() == path)
+spec fn names_to_write(options: Options, path: Path) -> Bool {
+  (options.out is some(out) and out.path() == path)
+    or (options.save is some(file) and file.path() == path)
 }
-
-data Options {
-  every: Pace?,  // how often to sample (50ms by default)
-  // whether to wait for processes that outlive the command (leave by default)
-  orphans: follower.Orphans?,
-  timeline: tracks.Grouping = :programs,  // what the timeline has a row for
-  rows: Rows = 25,  // the most rows to show in each part of the report
-  width: timeline.Width?,  // the timeline's width, if not the terminal's
-  out: cli.File?,  // where to save the report, in place of printing it
-  save: cli.File?,  // where to keep the run
-  load: cli.File?,  // a saved run to report on, in place of a command
-  from: Offset?,  // with --load, where to begin, counted from the run's start
-  to: Offset?,  // with --load, where to stop
-  // This is text, so that whatever was typed can be named if it's refused.
-  under: Text?,  // with --load, the process to show, with all that it started
-}
-  where if load is not none { save is none and every is none and orphans is none },
-    "--load doesn't go with --save, --every or --orphans",
-    load is not none or (from is none and to is none), "--from and --to need --load",
-    load is not none or under is none, "--under needs --load",
-    if to is some(end) { (from else 0s) < end }, "the stretch has to begin before --to"
-
-// Runs a command, or loads a saved run, and reports where its processor time went.
-data CommandLine { options: Options, command: cli.Setting, arguments: cli.Rest }
-  where options.load is none, "--load takes the place of a command"
-
-type Rows = Int where it >= 1
-type Offset = Duration where it >= 0s, "can't be negative"
-type Pace = Duration where it > 0s, "has to be more than zero"
-
-Options is cli.Cli {
-  every as "--every TIME",
-  orphans as "--orphans",
-  timeline as "--timeline",
-  out as "-o --out FILE",
-  save as "--save FILE",
-  load as "--load FILE",
-  from as "--from TIME",
-  to as "--to TIME",
-  under as "--under NUMBER"
-}
-
-CommandLine is cli.Cli { command as "COMMAND", arguments as "ARGUMENT" }
 
 // These are the codes that env and time use, since a command seldom does.
 const own_failure: u8 = 125
 const cannot_run: u8 = 126
 const not_found: u8 = 127
-
-const default_pace = 50ms
-const default_width: timeline.Width = 100
-
-fn terminal_width() -> timeline.Width {
-  :ok(columns, _) = Terminal.size(:error) else return default_width
-  timeline.Width.of(columns) else default_width
-}
-
-fn Options.look(self) -> report.Look {
-  report.Look { grouping: @timeline, rows: @rows, width: @width else terminal_width() }
-}
 
 // A file is saved by way of a hidden draft, so a request to stop waits until that has gone. A pipe
 // or a device has no draft, and might keep it waiting.
@@ -167,12 +108,10 @@ fn keep(run: Run, path: Path) -> Bool {
   true
 }
 
-fn refuse(why: LogLine) -> u8 { cli.report(cli.invalid("accountant", why)) }
-
 fn report_live(command: cli.Setting, arguments: [Text], options: Options) -> u8 {
   if options.save is some(file) {
     if options.out is some(out) and is_same_place(out.path(), file.path()) {
-      return refuse("-o names the file that's being saved")
+      fail refusal("-o names the file that's being saved")
     }
 
     leaving_no_draft(file.path(), () => run_file.check_can_save(file.path())) catch e {
@@ -184,7 +123,7 @@ fn report_live(command: cli.Setting, arguments: [Text], options: Options) -> u8 
   run = runner.run(
     command.setting(),
     arguments,
-    options.every else default_pace,
+    options.pace(),
     options.orphans else :leave,
   ) catch e {
     return match e {
@@ -212,33 +151,12 @@ fn report_saved(path: Path, options: Options) -> u8 {
   claim never uses programs
 
   if options.out is some(out) and is_same_place(out.path(), path) {
-    return refuse("-o names the file that's being loaded")
+    fail refusal("-o names the file that's being loaded")
   }
 
   loaded = run_file.load(path) catch e { return io.report(own_failure, "accountant: {e}") }
   run = loaded else return io.report(own_failure, "accountant: {path}: not a saved run")
-  var stretch: Stretch? = none
-  if options.from is not none or options.to is not none {
-    end = run.books.sampled_at
-    stretch = Stretch.between(options.from else 0s, options.to else end, end)
-    if stretch is none {
-      return refuse("the stretch has to begin before the run's end, at {end}")
-    }
-  }
-
-  var under: Family? = none
-  if options.under is some(number) {
-    pid = number.to_int() else return refuse("--under {number} isn't a process number")
-    under = family.of(run.books.accounts(), pid) catch e {
-      if e.holders == 0 {
-        return refuse("no process of the run was seen with the number {number}")
-      }
-
-      return refuse("the number {number} was reused, by {e.holders} different processes of the run")
-    }
-  }
-
-  text = report.text(run, options.look(), Scope { stretch, family: under })
+  text = report.text(run, options.look(), options.scope(run))
   if options.out is some(out) {
     return if deliver(text, out.path()) { 0 } else { own_failure }
   }
@@ -254,13 +172,17 @@ fn report_saved(path: Path, options: Options) -> u8 {
 
 // std/cli only leaves a command's own options alone if the command is required. So a command line
 // that has none is read again, as options alone.
-fn main() -> u8 {
-  line = cli.read<CommandLine>("accountant") catch refusal {
-    if refusal.reason is not :too_few { return cli.report(refusal) }
-    options = cli.read<Options>("accountant") catch e { return cli.report(e) }
-    file = options.load else return cli.report(refusal)
+fn obey_command_line() -> u8 {
+  line = cli.read<CommandLine>("accountant") catch problem {
+    if problem.reason is not :too_few { fail problem }
+    options = cli.read<Options>("accountant")
+    file = options.load else fail problem
     return report_saved(file.path(), options)
   }
 
   report_live(line.command, line.arguments.texts(), line.options)
+}
+
+fn main() -> u8 {
+  obey_command_line() catch e { cli.report(e) }
 }
