@@ -4,17 +4,14 @@
 // Runs a command, and reports where its processor time went.
 import cli
 import exec
-import file_details
 import io
-import sockets
 import system
 import unix
 import ./launch { CannotStart }
 import ./options { CommandLine, Options, refusal }
-import ./relay
+import ./output
 import ./report
 import ./run_file
-import ./run { Run }
 import ./runner { CannotSample }
 
 // The limits can't name the options' files (see package.stet), so these claims do. There are three
@@ -58,63 +55,13 @@ const own_failure: u8 = 125
 const cannot_run: u8 = 126
 const not_found: u8 = 127
 
-// A file is saved by way of a hidden draft, so a request to stop waits until that has gone. A pipe
-// or a device has no draft, and might keep it waiting.
-fn leaving_no_draft(path: Path, save: fn() fails io.Error) {
-  found = io.stat(path) catch _ { none }
-  if found is some(target) and target.kind is not :file { return save() }
-
-  (_, received) = sockets.until_signal(relay.interruptions, 5s, () => as_cleanup(save))
-  if received is some(signal) { Signals.exit_with_signal(signal) }
-}
-
-// Returns false if the report didn't get there. Standard output belongs to the command. A report
-// may have taken an hour to make, so if it can't be saved, it's printed instead.
-fn deliver(text: Str, out: Path?) -> Bool {
-  path = out else {
-    :failed(reason) = Stderr.write("\n{text}") else return true
-
-    // A reader such as `head` has had all that it wants.
-    return reason is :closed
-  }
-
-  leaving_no_draft(path, () => io.save_or_print(path, add => add(text))) catch e {
-    io.print_error("\n{text}\naccountant: the report wasn't saved: {e}")
-    return false
-  }
-
-  true
-}
-
-// The file needn't exist yet. A path that can't be looked up fails later, when it's used.
-fn is_same_place(first: Path, second: Path) -> Bool {
-  {
-    if io.is_same_file(first, second) { return true }
-    (a, b) = (file_details.resolve_link(first), file_details.resolve_link(second))
-    io.is_within(a, b) and io.is_within(b, a)
-  } catch _ {
-    false
-  }
-}
-
-// Returns false if the run wasn't saved. A second Ctrl-C that's meant for the build doesn't stop
-// it.
-fn keep(run: Run, path: Path) -> Bool {
-  sockets.receive_signals(relay.relayed, _ => run_file.save(path, run)) catch e {
-    Log.line("accountant: the run wasn't saved: {e}")
-    return false
-  }
-
-  true
-}
-
 fn report_live(command: cli.Setting, arguments: [Text], options: Options) -> u8 {
   if options.save is some(file) {
-    if options.out is some(out) and is_same_place(out.path(), file.path()) {
+    if options.out is some(out) and output.is_same_place(out.path(), file.path()) {
       fail refusal("-o names the file that's being saved")
     }
 
-    leaving_no_draft(file.path(), () => run_file.check_can_save(file.path())) catch e {
+    output.check_can_keep(file.path()) catch e {
       return io.report(own_failure, "accountant: the run can't be saved: {e}")
     }
   }
@@ -134,8 +81,11 @@ fn report_live(command: cli.Setting, arguments: [Text], options: Options) -> u8 
     }
   }
 
-  is_kept = if options.save is some(file) { keep(run, file.path()) } else { true }
-  is_delivered = deliver(report.text(run, options.look()), options.out?.path())
+  is_kept = if options.save is some(file) { output.keep(run, file.path()) } else { true }
+  text = report.text(run, options.look())
+
+  // Standard output belongs to the command.
+  is_delivered = output.deliver(text, options.out?.path(), :standard_error)
 
   // A shell only stops its own script at Ctrl-C if its child has ended by that signal.
   if run.ending == :killed(unix.SignalKind.int.number) { Signals.exit_with_signal(:int) }
@@ -150,24 +100,14 @@ fn report_saved(path: Path, options: Options) -> u8 {
   // Loading a run runs nothing.
   claim never uses programs
 
-  if options.out is some(out) and is_same_place(out.path(), path) {
+  if options.out is some(out) and output.is_same_place(out.path(), path) {
     fail refusal("-o names the file that's being loaded")
   }
 
   loaded = run_file.load(path) catch e { return io.report(own_failure, "accountant: {e}") }
   run = loaded else return io.report(own_failure, "accountant: {path}: not a saved run")
   text = report.text(run, options.look(), options.scope(run))
-  if options.out is some(out) {
-    return if deliver(text, out.path()) { 0 } else { own_failure }
-  }
-
-  io.write_stdout(text) catch e {
-    // A reader such as `head` has had all that it wants.
-    if e.reason is :closed { return 0 }
-    return io.report(own_failure, "accountant: the report was lost: {e}")
-  }
-
-  0
+  if output.deliver(text, options.out?.path(), :standard_output) { 0 } else { own_failure }
 }
 
 // std/cli only leaves a command's own options alone if the command is required. So a command line

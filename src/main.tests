@@ -3,6 +3,7 @@ import server/scenarios {
   CommandResult, main_host, read_file, read_file_bytes, run_command, write_file,
 }
 import ./ledger { Ledger, Sample, Sighting }
+import ./run { Run }
 
 // This was saved by the first release that could, and later ones have to go on loading it.
 const saved_run: [u8] = embed "../test/samples/build.run"
