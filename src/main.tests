@@ -4,6 +4,7 @@ import server/scenarios {
 }
 import ./ledger { Ledger, Sample, Sighting }
 import ./run { Run }
+import ./run_file
 
 // This was saved by the first release that could, and later ones have to go on loading it.
 const saved_run: [u8] = embed "../test/samples/build.run"
