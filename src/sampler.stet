@@ -123,9 +123,14 @@ fn Sampler.look_into(edit self, at: Size) {
   children = @watch_children(pid, @watched[at].stat.threads > 1)
   if children.is_empty() and not @watched[at].needs_arguments { return }
 
-  // Its children and its arguments are looked up by its number. They're really its own only if it's
-  // still there afterward.
-  reading = with_arguments(@watched[at]) catch e {
+  // Its children were looked up by its number, so they're only its own if it's still there now. If
+  // its arguments are read, that shows it too.
+  known = @watched[at]
+  reading = (if known.needs_arguments {
+    with_arguments(known)
+  } else {
+    if_still_there(known)
+  }) catch e {
     @note(e)
     none
   }
@@ -138,30 +143,39 @@ fn Sampler.look_into(edit self, at: Size) {
   }
 }
 
-// Returns none if the process has gone. If its name has changed, the arguments may be either
-// program's, so they're read again under the new name. If it changes again, they wait for the next
-// sample. The times stay as they were, since those have to be read with parents first.
+fn if_still_there(process: Watched) -> Watched? { read_settled(process.pid).map(_ => process) }
+
+// Arguments are looked up by number, so the process is read again afterward, and this returns none
+// if it has gone. If its name has changed, they may be either program's, so they're read again
+// under the new name. If it changes again, they wait for the next sample.
 fn with_arguments(take process: Watched) -> Watched? {
   var latest = process
   for _ in 0..2 {
-    words: List<List<u8>> = if latest.needs_arguments { Procfs.arguments(latest.pid) } else { [] }
+    words = Procfs.arguments(latest.pid)
     now = try read_settled(latest.pid)
-    if not latest.needs_arguments or now.name == latest.stat.name {
-      // A process has no arguments during an exec or an exit. It keeps those that it had, and the
-      // next sample looks again.
-      if not words.is_empty() {
-        latest.program = naming.program(now.name, words.map(word => word.utf8_lossy()))
-        latest.command_line = excerpt.of(words.join(" "))
-        latest.needs_arguments = false
-      }
+    if now.name == latest.stat.name { return latest.named_by(words) }
 
-      return latest
-    }
-
-    latest = latest.updated(Stat { ..latest.stat, name: now.name, arguments_at: now.arguments_at })
+    // The times stay as they were, since those have to be read with parents first.
+    latest = Watched.new(latest.pid, Stat {
+      ..latest.stat,
+      name: now.name,
+      arguments_at: now.arguments_at,
+    })
   }
 
   latest
+}
+
+// A process has no arguments during an exec or an exit. It keeps those that it had, and the next
+// sample looks again.
+fn Watched.named_by(take self, words: [List<u8>]) -> Watched {
+  if words.is_empty() { return self }
+  Watched {
+    ..self,
+    program: naming.program(@stat.name, words.map(word => word.utf8_lossy())),
+    command_line: excerpt.of(words.join(" ")),
+    needs_arguments: false,
+  }
 }
 
 fn Sampler.watch_children(edit self, parent_pid: Int, has_threads: Bool) -> List<Watched> {
