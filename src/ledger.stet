@@ -2,7 +2,6 @@
 part ledger_proofs
 
 import bytes { Bytes }
-import ./naming
 import ./rollup { Share, Step, Ticks, Times }
 import ./stint { Burst, Stint }
 
@@ -27,7 +26,14 @@ pub data Sighting {
 //
 // No process's time may be both in its own sighting and in an ancestor's, and the time of those
 // that have gone has to be in their ancestors' already. The sampler sees to that.
-pub data Sample { at: Duration, known: List<Sighting?> = [], newcomers: List<Sighting> = [] }
+pub data Sample {
+  at: Duration,
+  known: List<Sighting?> = [],
+  newcomers: List<Sighting> = [],
+  // The numbers of the known processes that were unknown scripts until this sample saw their
+  // arguments. Each has a new name, but is running the same program.
+  revealed: Set<Int> = Set(),
+}
 
 // The numbers of the processes that it found a child of.
 fn Sample.parents(self) -> Set<Int> {
@@ -200,7 +206,8 @@ pub fn Ledger.record(edit self, sample: Sample) {
     if sample.known[at] is some(sighting) and steps[at].after is some(times) {
       estimate = Estimate { all: share.unseen, last_moments: min(share.unseen, allowances[at]) }
       reading = Sighting { ..sighting, times }
-      @open.push(account.charged(reading, parents, estimate, @sampled_at, sample.at))
+      is_new_stint = account.has_moved_on(reading) and not sample.revealed.has(reading.pid)
+      @open.push(account.charged(reading, is_new_stint, parents, estimate, @sampled_at, sample.at))
       if share.parent is none { @discarded += share.passed_up }
     } else {
       @closed.push(account)
@@ -246,7 +253,9 @@ fn Ledger.admit(edit self, newcomers: [Sighting], parents: Set<Int>, now: Durati
     }
 
     estimate = Estimate { all: sighting.times.children, last_moments: 0 }
-    @open.push(account.charged(sighting, parents, estimate, sighting.started, now))
+    @open.push(
+      account.charged(sighting, is_new_stint: false, parents, estimate, sighting.started, now)
+    )
     ids[sighting.pid] = id
   }
 }
@@ -309,6 +318,7 @@ data Estimate { all: Ticks, last_moments: Ticks } where last_moments <= all
 fn Account.charged(
   take self,
   sighting: Sighting,
+  is_new_stint: Bool,
   parents: Set<Int>,
   estimate: Estimate,
   from: Duration,
@@ -317,7 +327,6 @@ fn Account.charged(
   require sighting.times.own >= @seen()
   require @estimated + estimate.all <= sighting.times.children
 
-  is_new_stint = @has_moved_on(sighting)
   var earlier = take @earlier, current = take @current
   if is_new_stint { earlier.push(replace(edit current, Stint.new(from))) }
 
@@ -346,11 +355,10 @@ fn Account.charged(
   }
 }
 
-// Whether the process has turned into another program. A glimpse of it between its fork and its
-// exec isn't worth a stint. A script that was caught in its exec has only just got its name.
+// Whether the process seems to have turned into another program. A glimpse of it between its fork
+// and its exec isn't worth a stint.
 fn Account.has_moved_on(self, sighting: Sighting) -> Bool {
   sighting.program != @latest.program
     and sighting.arguments_at != @latest.arguments_at
     and (@current.samples > 1 or @current.work() > 0)
-    and not naming.reveals_script(@latest.program, sighting.command_line)
 }

@@ -1,6 +1,25 @@
 // Chooses the name that a process is listed under. A script goes by its own name, since "sh" would
 // say nothing about which one is slow.
 
+pub type Name =
+  | known(Text)
+  | unknown_script(Text)  // This is its interpreter's name. No sample has seen its arguments.
+
+pub fn Name.text(self) -> Text {
+  match self {
+    :known(name) => name
+    :unknown_script(interpreter) => "{interpreter} (unknown script)"
+  }
+}
+
+// Whether it's an unknown script, and this is its interpreter's command line.
+pub fn Name.is_revealed_by(self, command_line: Str) -> Bool {
+  :unknown_script(interpreter) = self else return false
+
+  // The interpreter's path may have spaces, so its name needn't be in the first word.
+  command_line.words().any(word => file_name(word) == interpreter)
+}
+
 table Interpreter | names: Str {
   shell           | "sh bash dash ash ksh zsh"
   python          | "python pypy"
@@ -50,11 +69,13 @@ table valued_options(interpreter: Interpreter) -> Str {
 // The kernel cuts a process's name to this many bytes.
 const max_name_size = 15
 
-// There are no arguments if no sample has seen them.
+// `name` is the kernel's name for the process.
+pub fn without_arguments(name: Str) -> Name {
+  if interpreter_named(name) is none { :known(name) } else { :unknown_script(name) }
+}
+
 pub fn program(name: Str, arguments: [Text]) -> Text {
-  if arguments.is_empty() {
-    return if interpreter_named(name) is none { name } else { "{name}{unknown_script}" }
-  }
+  require not arguments.is_empty()
 
   runner = file_name(arguments[0])
   if interpreter_named(runner) is some(interpreter) {
@@ -62,16 +83,6 @@ pub fn program(name: Str, arguments: [Text]) -> Text {
   }
 
   if name.size == max_name_size and runner.starts_with(name) { runner } else { name }
-}
-
-const unknown_script = " (unknown script)"
-
-// Whether a process was listed as an unknown script, and this is that interpreter's command line.
-pub fn reveals_script(listed_as: Str, command_line: Str) -> Bool {
-  name = listed_as.strip_suffix(unknown_script) else return false
-
-  // The interpreter's path may have spaces, so its name needn't be in the first word.
-  command_line.words().any(word => file_name(word) == name)
 }
 
 const version_characters = ascii_set("0123456789.")
@@ -127,7 +138,7 @@ fn script(interpreter: Interpreter, runner: Str, arguments: [Text]) -> Text {
 fn file_name(path: Str) -> Str { path.cut_last('/').1 else path }
 
 expect program("cc1", ["/usr/lib/gcc/cc1", "a.c"]) == "cc1"
-expect program("sed", []) == "sed"
+expect without_arguments("sed").text() == "sed"
 expect program("x86_64-linux-gn", ["/bin/x86_64-linux-gnu-gcc"]) == "x86_64-linux-gnu-gcc"
 expect program("configure", ["/bin/sh", "./configure", "-c"]) == "configure"
 expect program("bash", ["bash", "--norc", "-euo", "pipefail", "ci/gen.sh"]) == "gen.sh"

@@ -54,9 +54,8 @@ test "any command line gets a name" (manual: Manual, letters: Text, words: List<
   _ = program(manual.command, [manual.command, "-{letters}"] + words)
 }
 
-test reveals_script {
-  "sh (unknown script)", "/bin/sh gen.sh" => true
-  "sh (unknown script)", "cc1 hash.c"     => false
-  "pre.sh", "/bin/sh gen.sh"              => false
-  "sh", "/bin/sh gen.sh"                  => false
+test "only an unknown script is revealed, and only by its own interpreter's command line" {
+  expect without_arguments("sh").is_revealed_by("/bin/sh gen.sh")
+  expect not without_arguments("sh").is_revealed_by("cc1 hash.c")
+  expect not Name.known(each("pre.sh", "sh")).is_revealed_by("/bin/sh gen.sh")
 }

@@ -7,7 +7,7 @@
 import tasks
 import ./excerpt
 import ./ledger { Sample, Sighting }
-import ./naming
+import ./naming { Name }
 import ./procfs { Procfs, Unreadable }
 import ./rollup { tick }
 import ./stat { Stat }
@@ -18,13 +18,13 @@ const cut_short = Unreadable { message: "a read was cut short" }
 type Watched {
   pid: Int,
   stat: Stat,
-  program: Text,
+  program: Name,
   command_line: Text = "",
   needs_arguments: Bool = true,
 }
 
 fn Watched.new(pid: Int, first: Stat) -> Watched {
-  Watched { pid, stat: first, program: naming.program(first.name, []) }
+  Watched { pid, stat: first, program: naming.without_arguments(first.name) }
 }
 
 pub type Sampler {
@@ -51,6 +51,7 @@ pub fn Sampler.sample(edit self) -> Sample? {
     return none
   }
 
+  were_unknown = @unknown_scripts()
   @keep_survivors(stats)
   survivors = @watched.size
   @discover()
@@ -66,7 +67,25 @@ pub fn Sampler.sample(edit self) -> Sample? {
     }
   }
 
-  Sample { at, known, newcomers: @watched[survivors..].map(process => process.sighting(@began)) }
+  newcomers = @watched[survivors..].map(process => process.sighting(@began))
+  Sample { at, known, newcomers, revealed: revealed_among(@watched[..survivors], were_unknown) }
+}
+
+// Their names, by their numbers.
+fn Sampler.unknown_scripts(self) -> Map<Int, Name> {
+  unknown = @watched.filter(process => process.program is :unknown_script(_))
+  Map.of(unknown, process => (process.pid, process.program))
+}
+
+fn revealed_among(survivors: [Watched], were_unknown: Map<Int, Name>) -> Set<Int> {
+  var pids = Set<Int>()
+  for process in survivors {
+    if were_unknown.get(process.pid) is some(name) and name.is_revealed_by(process.command_line) {
+      pids.add(process.pid)
+    }
+  }
+
+  pids
 }
 
 // This ends, because each pass but the last has one process fewer left to read.
@@ -172,7 +191,7 @@ fn Watched.named_by(take self, words: [List<u8>]) -> Watched {
   if words.is_empty() { return self }
   Watched {
     ..self,
-    program: naming.program(@stat.name, words.map(word => word.utf8_lossy())),
+    program: :known(naming.program(@stat.name, words.map(word => word.utf8_lossy()))),
     command_line: excerpt.of(words.join(" ")),
     needs_arguments: false,
   }
@@ -217,7 +236,7 @@ fn Watched.sighting(self, began: Duration) -> Sighting {
   Sighting {
     pid: @pid,
     parent_pid: @stat.parent_pid,
-    program: @program,
+    program: @program.text(),
     command_line: @command_line,
     arguments_at: @stat.arguments_at,
     // Start times are rounded down to a tick, so the command's can come before the run's.
