@@ -6,17 +6,18 @@ import ./rollup { Times }
 import ./stat { Stat }
 
 pub const accountant_pid = 1
-const stranger_pid = 9999
+const outside_pid = 9999
 
 // A wait takes several steps, and the parent's total grows between `claimed` and `added`.
 type Phase = running | zombie | claimed | added | gone
 
 pub data Truth {
   pid: Int,
-  // The position of its parent now, or none for the accountant and the strangers' parent.
+  // The position of its parent now, or none for the accountant and the outsiders' parent.
   parent: Size?,
   started_by: Size? = none,
-  is_stranger: Bool = false,
+  // It's no part of the build, but draws on the same numbers.
+  is_outsider: Bool = false,
   phase: Phase = :running,
   times: Times = Times {},
   adopts_orphans: Bool = false,
@@ -41,7 +42,7 @@ pub shared type FakeKernel {
   // The first is the command.
   processes: List<Truth> = [
     Truth { pid: 2, parent: none },
-    Truth { pid: 3, parent: none, is_stranger: true },
+    Truth { pid: 3, parent: none, is_outsider: true },
   ],
   watched: Map<Int, Size> = Map(),
   is_paused: Bool = false,
@@ -110,7 +111,7 @@ fn FakeKernel.fork(edit self, parent: Size) {
     pid,
     parent,
     started_by: parent,
-    is_stranger: @processes[parent].is_stranger,
+    is_outsider: @processes[parent].is_outsider,
     adopts_orphans: @habits.adopts_orphans and @rng.below(3) == 0,
     ignores_children: @habits.ignores_children and @rng.below(3) == 0,
     is_from_thread,
@@ -137,7 +138,7 @@ fn FakeKernel.exit(edit self, at: Size) {
 // Ends the command and all that's below it.
 pub fn FakeKernel.end_build(edit self) {
   for at in 0..@processes.size {
-    if @processes[at].phase is :running and not @processes[at].is_stranger { @exit(at) }
+    if @processes[at].phase is :running and not @processes[at].is_outsider { @exit(at) }
   }
 
   @habits.fails_reads = false
@@ -162,7 +163,7 @@ pub fn position_of(name: Str) -> Size {
 
 fn FakeKernel.parent_pid(self, process: Truth) -> Int {
   if process.parent is some(parent) { return @processes[parent].pid }
-  if process.is_stranger { stranger_pid } else { accountant_pid }
+  if process.is_outsider { outside_pid } else { accountant_pid }
 }
 
 fn FakeKernel.begin_read(edit self) fails Unreadable {

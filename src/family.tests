@@ -46,7 +46,7 @@ test "an orphan belongs where it was first seen, whoever adopts it" {
   expect pids_under(10, accounts) == [10]
 }
 
-test "a reused number can't be chosen, and brings no stranger into a family" {
+test "a reused number can't be chosen, and doesn't bring its next holder into a family" {
   (make, left, right) = (process(5, 1), process(6, 5), process(7, 5))
   accounts = accounts_after([
     Sample { at: 1s, newcomers: [make, left, right, process(8, 6)] },

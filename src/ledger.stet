@@ -2,7 +2,7 @@
 part ledger_proofs
 
 import bytes { Bytes }
-import ./rollup { Share, Step, Ticks, Times }
+import ./rollup { Step, Tally, Ticks, Times }
 import ./stint { Burst, Stint }
 
 // What a sample found out about one process. Moments are counted from the start of the run.
@@ -130,7 +130,7 @@ pub fn Ledger.record(edit self, sample: Sample) {
   // No work is counted twice. Whatever really happened since the last sample, the books are charged
   // no more than was done. Unless the kernel threw counted time away, they're charged just as much,
   // and nothing is set aside as never waited for.
-  claim every tree: [Step], truth: [Share] {
+  claim every tree: [Step], truth: [Tally] {
     if describes(tree, old @open, sample.known) and rollup.could_have_happened(tree, truth) {
       done = rollup.new_work(truth) + newcomers_work(sample.newcomers)
       charged = @all_work() - (old self).all_work()
@@ -169,9 +169,9 @@ pub fn Ledger.record(edit self, sample: Sample) {
   claim @open.size + @closed.size == old (@open.size + @closed.size) + sample.newcomers.size
 
   steps = steps_to(@open, sample.known)
-  shares = rollup.roll_up(steps)
-  proof rollup.balances(steps, shares)
-  proof no_story_has_less_work(@open, sample.known, steps, shares)
+  tallies = rollup.roll_up(steps)
+  proof rollup.balances(steps, tallies)
+  proof no_story_has_less_work(@open, sample.known, steps, tallies)
   allowances = last_moment_allowances(@open, steps)
   parents = sample.parents()
 
@@ -186,13 +186,13 @@ pub fn Ledger.record(edit self, sample: Sample) {
         + work_of(before[at..])
         + work_of(@closed)
         - (totals_of(@open) + totals_of(before[at..]) + @collected + @discarded)
-      == rollup.new_work(shares[..at])
+      == rollup.new_work(tallies[..at])
         - steps[..at].sum(step => rollup.change(step))
-        - rollup.passed_to(shares[..at], none)
+        - rollup.passed_to(tallies[..at], none)
     invariant work_of(@open) + work_of(before[at..]) + work_of(@closed)
-      == (old self).all_work() + rollup.new_work(shares[..at])
+      == (old self).all_work() + rollup.new_work(tallies[..at])
     invariant every kept in @open { is_marked_if_in(kept, parents) }
-    invariant @discarded == old @discarded or not rollup.loses_nothing(steps, shares)
+    invariant @discarded == old @discarded or not rollup.loses_nothing(steps, tallies)
     invariant @open.size == sample.known[..at].count(sighting => sighting is not none)
     invariant every i in 0..at {
       kept = sample.known[..i].count(sighting => sighting is not none)
@@ -202,23 +202,23 @@ pub fn Ledger.record(edit self, sample: Sample) {
       }
     }
 
-    share = shares[at]
+    tally = tallies[at]
     if sample.known[at] is some(sighting) and steps[at].after is some(times) {
-      estimate = Estimate { all: share.unseen, last_moments: min(share.unseen, allowances[at]) }
+      estimate = Estimate { all: tally.unseen, last_moments: min(tally.unseen, allowances[at]) }
       reading = Sighting { ..sighting, times }
       is_new_stint = account.has_moved_on(reading) and not sample.revealed.has(reading.pid)
       @open.push(account.charged(reading, is_new_stint, parents, estimate, @sampled_at, sample.at))
-      if share.parent is none { @discarded += share.passed_up }
+      if tally.parent is none { @discarded += tally.passed_up }
     } else {
       @closed.push(account)
-      if share.parent is none { @collected += share.passed_up }
+      if tally.parent is none { @collected += tally.passed_up }
     }
   }
 
-  prove @all_work() == (old self).all_work() + rollup.new_work(shares)
+  prove @all_work() == (old self).all_work() + rollup.new_work(tallies)
   @admit(sample.newcomers, parents, sample.at)
   prove @all_work() - (old self).all_work()
-    == rollup.new_work(shares) + newcomers_work(sample.newcomers)
+    == rollup.new_work(tallies) + newcomers_work(sample.newcomers)
   @sampled_at = sample.at
   @sample_count += 1
 }

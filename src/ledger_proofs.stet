@@ -30,10 +30,10 @@ spec fn newcomers_work(newcomers: [Sighting]) -> Int {
 }
 
 // Rollup's proof covers every story that fits the readings.
-proof fn no_story_has_less_work(open: [Account], known: [Sighting?], steps: [Step], ours: [Share]) {
+proof fn no_story_has_less_work(open: [Account], known: [Sighting?], steps: [Step], ours: [Tally]) {
   require describes(steps, open, known), rollup.is_ancestors_first(steps)
   require ours == rollup.roll_up(steps)
-  claim every tree: [Step], truth: [Share] {
+  claim every tree: [Step], truth: [Tally] {
     if describes(tree, open, known) and rollup.could_have_happened(tree, truth) {
       rollup.new_work(ours) <= rollup.new_work(truth)
         and if rollup.loses_nothing(tree, truth) {

@@ -17,7 +17,7 @@ pub port Procfs {
   // Describes a watched process, or returns none once it has gone.
   stat(pid: Int) -> Stat? fails Unreadable
 
-  // These two go by the number, so they may describe a stranger. The list of children may also
+  // These two go by the number, so they may describe its next holder. The list of children may also
   // leave some out while others are exiting. Both are empty if no process has the number.
   children(pid: Int, has_threads: Bool) within forever -> ok(List<Int>) | failed(Unreadable)
   arguments(pid: Int) -> List<List<u8>> fails Unreadable

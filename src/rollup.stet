@@ -22,8 +22,8 @@ pub fn Times.total(self) -> Int { @own + @children }
 pub data Step { parent: Size?, before: Times, after: Times? }
   where if after is some(now) { now.own >= before.own and now.children >= before.children }
 
-// One process's part in the interval.
-pub data Share {
+// What one process adds to the count in the interval, and what it passes up.
+pub data Tally {
   parent: Size?,
   // How much its own time grew.
   seen: Ticks = 0,
@@ -39,69 +39,70 @@ pub spec fn is_ancestors_first(steps: [Step]) -> Bool {
   }
 }
 
-pub spec fn passed_to(shares: [Share], parent: Size?) -> Int {
-  shares.sum(share => if share.parent == parent { share.passed_up } else { 0 })
+pub spec fn passed_to(tallies: [Tally], parent: Size?) -> Int {
+  tallies.sum(tally => if tally.parent == parent { tally.passed_up } else { 0 })
 }
 
-// Whether a share agrees with the readings, given the counted time that arrives from below.
-spec fn fits(step: Step, arriving: Int, share: Share) -> Bool {
-  share.parent == step.parent and share.passed_up >= 0 and match step.after {
+// Whether a tally agrees with the readings, given the counted time that arrives from below.
+spec fn fits(step: Step, arriving: Int, tally: Tally) -> Bool {
+  tally.parent == step.parent and tally.passed_up >= 0 and match step.after {
     some(after) => {
-      absorbed = arriving - share.passed_up
-      share.seen == after.own - step.before.own
+      absorbed = arriving - tally.passed_up
+      tally.seen == after.own - step.before.own
         and absorbed >= 0
-        and share.unseen + absorbed == after.children - step.before.children
+        and tally.unseen + absorbed == after.children - step.before.children
     }
     none => {
-      share.seen == 0
-        and share.unseen == 0
-        and share.passed_up == step.before.own + step.before.children + arriving
+      tally.seen == 0
+        and tally.unseen == 0
+        and tally.passed_up == step.before.own + step.before.children + arriving
     }
   }
 }
 
 // Whether this could be what really happened. Several stories may fit, since an orphan's time can
 // skip a generation, and a parent that ignores SIGCHLD throws its children's time away.
-pub spec fn could_have_happened(steps: [Step], story: [Share]) -> Bool {
+pub spec fn could_have_happened(steps: [Step], story: [Tally]) -> Bool {
   story.size == steps.size
     and every at in 0..steps.size { fits(steps[at], passed_to(story, Size(at)), story[at]) }
 }
 
-pub fn roll_up(steps: [Step]) -> List<Share> {
+pub fn roll_up(steps: [Step]) -> List<Tally> {
   proved require is_ancestors_first(steps)
   claim could_have_happened(steps, result)
 
   // A process is charged an estimate only when all the counted time from below has been taken out.
-  claim every share in result { share.unseen == 0 or share.passed_up == 0 }
+  claim every tally in result { tally.unseen == 0 or tally.passed_up == 0 }
 
-  var shares = steps.map(step => Share { parent: step.parent })
+  var tallies = steps.map(step => Tally { parent: step.parent })
   var arriving = List.filled(steps.size, 0)
   for at, step in reverse steps {
     invariant every i in 0..steps.size {
-      arriving[i] >= 0 and arriving[i] == passed_to(shares, Size(i))
+      arriving[i] >= 0 and arriving[i] == passed_to(tallies, Size(i))
     }
 
     invariant every i in at..steps.size {
-      fits(steps[i], arriving[i], shares[i]) and (shares[i].unseen == 0 or shares[i].passed_up == 0)
+      fits(steps[i], arriving[i], tallies[i])
+        and (tallies[i].unseen == 0 or tallies[i].passed_up == 0)
     }
 
-    share = share_of(step, arriving[at])
-    shares[at] = share
-    if step.parent is some(parent) { arriving[parent] += share.passed_up }
+    tally = tally_of(step, arriving[at])
+    tallies[at] = tally
+    if step.parent is some(parent) { arriving[parent] += tally.passed_up }
   }
 
-  shares
+  tallies
 }
 
-fn share_of(step: Step, arriving: Int) -> Share {
+fn tally_of(step: Step, arriving: Int) -> Tally {
   require arriving >= 0
 
   after = step.after
-    else return Share { parent: step.parent, passed_up: step.before.total() + arriving }
+    else return Tally { parent: step.parent, passed_up: step.before.total() + arriving }
 
   growth = after.children - step.before.children
   absorbed = min(growth, arriving)
-  Share {
+  Tally {
     parent: step.parent,
     seen: after.own - step.before.own,
     unseen: growth - absorbed,

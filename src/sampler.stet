@@ -38,9 +38,9 @@ pub type Sampler {
   pub readonly trouble: Unreadable? = none,
 }
 
-// `strangers` are children of this program that have nothing to do with the command.
-pub fn Sampler.new(own_pid: Int, strangers: [Int]) -> Sampler {
-  Sampler { own_pid, began: Procfs.since_boot(), pids: Set.of(strangers) }
+// `earlier_children` are those that this program had before the run, which aren't the build's.
+pub fn Sampler.new(own_pid: Int, earlier_children: [Int]) -> Sampler {
+  Sampler { own_pid, began: Procfs.since_boot(), pids: Set.of(earlier_children) }
 }
 
 // Every sample has to be recorded in the same ledger. This returns none if one couldn't be taken,
@@ -212,7 +212,7 @@ fn Sampler.watch_children(edit self, parent_pid: Int, has_threads: Bool) -> List
       none
     }
 
-    // Since it was listed, a stranger may have taken its number.
+    // Since it was listed, another process may have taken its number.
     if reading is some(first) and first.parent_pid == parent_pid {
       found.push(Watched.new(pid, first))
     } else {

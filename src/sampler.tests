@@ -11,13 +11,13 @@ fn charged_to(account: Account) -> Int { account.seen() + account.estimated }
 fn expect_honest(books: Ledger, truth: [Truth]) {
   accounts = books.accounts()
   expect accounts.sum(account => charged_to(account))
-    <= truth.filter(process => not process.is_stranger).sum(process => process.times.own)
+    <= truth.filter(process => not process.is_outsider).sum(process => process.times.own)
 
   // Each account is one process of the build's, and no process has two.
   expect Set.of(accounts.map(account => real_process(account))).size == accounts.size
   for account in accounts {
     process = truth[real_process(account)]
-    expect not process.is_stranger
+    expect not process.is_outsider
     expect account.latest.command_line.is_empty()
       or account.latest.command_line == account.latest.program
     bursts = (account.earlier + [account.current]).flat_map(stint => copy stint.bursts)
@@ -68,7 +68,7 @@ test "every tick is counted exactly once, whenever processes exit" (
   var kernel = FakeKernel.new(seed, Habits { adopts_orphans })
   books = follow_build(edit kernel)
   worked =
-    kernel.truth().filter(process => not process.is_stranger).sum(process => process.times.own)
+    kernel.truth().filter(process => not process.is_outsider).sum(process => process.times.own)
   expect books.accounts().sum(account => charged_to(account)) == worked
   expect (books.collected, books.discarded) == (worked, 0)
 }
@@ -104,7 +104,7 @@ test "every process that holds still is found, whichever thread started it" (see
       books.record(sampler.sample() else panic("no read fails"))
     }
 
-    present = Procfs.truth().filter(process => process.is_present() and not process.is_stranger)
+    present = Procfs.truth().filter(process => process.is_present() and not process.is_outsider)
     expect books.open.map(account => account.latest.pid).sorted()
       == present.map(process => process.pid).sorted()
     for account in books.open.filter(each => not each.latest.has_exited) {
@@ -140,7 +140,7 @@ test "a parent that discards time is named once it holds still, and nobody else 
     }
 
     (truth, named) = (Procfs.truth(), warned_of(books))
-    for child in truth.filter(process => process.is_present() and not process.is_stranger) {
+    for child in truth.filter(process => process.is_present() and not process.is_outsider) {
       if child.parent is some(at) { expect named.has(at) == truth[at].ignores_children }
     }
 

@@ -116,7 +116,7 @@ fn part_after(start: Duration, burst: Burst) -> F64 {
   max(burst.to - start, 1us).float_seconds() / (burst.to - burst.from).float_seconds()
 }
 
-// Calls `add` for each column that a stretch of time touches, with the part of it that's there.
+// Calls `add` for each column that an interval touches, with the part of the interval that's there.
 fn spread(from: Duration, to: Duration, column_seconds: F64, columns: Int, add: fn(Int, F64)) {
   (start, end) = (from.float_seconds() / column_seconds, to.float_seconds() / column_seconds)
   first = start.floor().to_int_clamped(0, columns - 1)

@@ -48,7 +48,7 @@ test "estimates get a row and a look of their own" {
     """
 }
 
-test "all of a stretch of time is drawn, and inside the picture" (from: u16, to: u16, columns: u8) {
+test "all of an interval is drawn, and inside the picture" (from: u16, to: u16, columns: u8) {
   count = Int(columns) + 1
   var total = 0.0
   spread(1ms * from, 1ms * to, 65.535 / F64(count), count, (column, part) => {

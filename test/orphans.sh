@@ -17,8 +17,8 @@ expect_between "the daemon's usage" "$(amount '  by its orphans')" 29 40
 if grep 'Less' err; then exit 1; fi
 
 # A child that the accountant is born with isn't part of the build, and isn't waited for.
-expect_exit 0 timeout 10 sh -c 'sleep 20 & echo $! > stranger; exec "$0" --orphans wait true' "$PROGRAM"
-kill "$(cat stranger)"
+expect_exit 0 timeout 10 sh -c 'sleep 20 & echo $! > earlier_child; exec "$0" --orphans wait true' "$PROGRAM"
+kill "$(cat earlier_child)"
 expect_line err 'saw 1 process,'
 
 # Nor does its exit bring extra samples, as an orphan's does.
