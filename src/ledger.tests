@@ -1,21 +1,16 @@
-fn sighting(pid: Int, parent_pid: Int, own: Ticks, children: Ticks = 0) -> Sighting {
-  Sighting { pid, parent_pid, times: Times { own, children } }
-}
+import ./samples { books_after, sighting }
 
 fn charges(books: Ledger) -> List<(Ticks, Ticks)> {
   books.accounts().map(account => (account.seen(), account.estimated))
 }
 
 test "a child's time isn't counted again in its parent, or in its grandparent" {
-  var books = Ledger.new()
-  books.record(Sample {
-    at: 1s,
-    newcomers: [sighting(5, 1, 1), sighting(6, 5, 2), sighting(7, 6, 90)],
-  })
-
-  books.record(Sample { at: 2s, known: [sighting(5, 1, 1), sighting(6, 5, 3, 130), none] })
-  books.record(Sample { at: 3s, known: [sighting(5, 1, 2, 133), none] })
-  books.record(Sample { at: 4s, known: [none] })
+  books = books_after([
+    Sample { at: 1s, newcomers: [sighting(5, 1, 1), sighting(6, 5, 2), sighting(7, 6, 90)] },
+    Sample { at: 2s, known: [sighting(5, 1, 1), sighting(6, 5, 3, 130), none] },
+    Sample { at: 3s, known: [sighting(5, 1, 2, 133), none] },
+    Sample { at: 4s, known: [none] },
+  ])
 
   expect charges(books) == [(2, 0), (3, 40), (90, 0)]
   expect (books.collected, books.discarded) == (135, 0)
@@ -27,27 +22,25 @@ test "a child's time isn't counted again in its parent, or in its grandparent" {
 }
 
 test "a reused number gets a new account, and so do its children" {
-  var books = Ledger.new()
-  books.record(Sample { at: 1s, newcomers: [sighting(5, 1, 0), sighting(6, 5, 10)] })
-  books.record(Sample {
-    at: 2s,
-    known: [sighting(5, 1, 0, 10), none],
-    newcomers: [sighting(6, 5, 25), sighting(7, 6, 1)],
-  })
+  books = books_after([
+    Sample { at: 1s, newcomers: [sighting(5, 1, 0), sighting(6, 5, 10)] },
+    Sample {
+      at: 2s,
+      known: [sighting(5, 1, 0, 10), none],
+      newcomers: [sighting(6, 5, 25), sighting(7, 6, 1)],
+    },
+  ])
 
   expect charges(books) == [(0, 0), (10, 0), (25, 0), (1, 0)]
   expect books.accounts().map(account => account.parent) == [none, 0, 0, 2]
 }
 
 test "an orphan keeps its place in the tree, but its time goes to whoever adopted it" {
-  var books = Ledger.new()
-  books.record(Sample {
-    at: 1s,
-    newcomers: [sighting(5, 1, 0), sighting(6, 5, 0), sighting(7, 6, 9)],
-  })
-
-  books.record(Sample { at: 2s, known: [sighting(5, 1, 0), none, sighting(7, 1, 50)] })
-  books.record(Sample { at: 3s, known: [sighting(5, 1, 0, 20), none] })
+  books = books_after([
+    Sample { at: 1s, newcomers: [sighting(5, 1, 0), sighting(6, 5, 0), sighting(7, 6, 9)] },
+    Sample { at: 2s, known: [sighting(5, 1, 0), none, sighting(7, 1, 50)] },
+    Sample { at: 3s, known: [sighting(5, 1, 0, 20), none] },
+  ])
 
   expect charges(books) == [(0, 20), (0, 0), (50, 0)]
   expect books.accounts()[2].parent == 1
@@ -55,20 +48,22 @@ test "an orphan keeps its place in the tree, but its time goes to whoever adopte
 }
 
 test "time that reaches no total is set aside, and doesn't hide later work" {
-  var books = Ledger.new()
-  books.record(Sample { at: 1s, newcomers: [sighting(5, 1, 0), sighting(6, 5, 70)] })
-  books.record(Sample { at: 2s, known: [sighting(5, 1, 0), none] })
-  books.record(Sample { at: 3s, known: [sighting(5, 1, 0, 30)] })
+  books = books_after([
+    Sample { at: 1s, newcomers: [sighting(5, 1, 0), sighting(6, 5, 70)] },
+    Sample { at: 2s, known: [sighting(5, 1, 0), none] },
+    Sample { at: 3s, known: [sighting(5, 1, 0, 30)] },
+  ])
 
   expect charges(books) == [(0, 30), (70, 0)]
   expect books.discarded == 70
 }
 
 test "a counter that dips isn't counted again" {
-  var books = Ledger.new()
-  books.record(Sample { at: 1s, newcomers: [sighting(5, 1, 8, 9)] })
-  books.record(Sample { at: 2s, known: [sighting(5, 1, 0, 0)] })
-  books.record(Sample { at: 3s, known: [sighting(5, 1, 8, 9)] })
+  books = books_after([
+    Sample { at: 1s, newcomers: [sighting(5, 1, 8, 9)] },
+    Sample { at: 2s, known: [sighting(5, 1, 0, 0)] },
+    Sample { at: 3s, known: [sighting(5, 1, 8, 9)] },
+  ])
   expect charges(books) == [(8, 9)]
 }
 
@@ -99,9 +94,10 @@ test "a busy child's last moments aren't taken for tiny helpers, and an idle one
 }
 
 test "well-formed books have each id once, and each parent before its child" {
-  var books = Ledger.new()
-  books.record(Sample { at: 1s, newcomers: [sighting(5, 1, 0), sighting(6, 5, 0)] })
-  books.record(Sample { at: 2s, known: [none, sighting(6, 1, 0)] })
+  books = books_after([
+    Sample { at: 1s, newcomers: [sighting(5, 1, 0), sighting(6, 5, 0)] },
+    Sample { at: 2s, known: [none, sighting(6, 1, 0)] },
+  ])
   expect books.is_well_formed()
 
   (parent, child) = (books.closed[0], books.open[0])

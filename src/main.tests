@@ -2,9 +2,9 @@
 import server/scenarios {
   CommandResult, main_host, read_file, read_file_bytes, run_command, write_file,
 }
-import ./ledger { Ledger, Sample, Sighting }
-import ./run { Run }
+import ./ledger { Sample, Sighting }
 import ./run_file
+import ./samples { books_after, run_with }
 
 // This was saved by the first release that could, and later ones have to go on loading it.
 const saved_run: [u8] = embed "../test/samples/build.run"
@@ -143,18 +143,13 @@ test "--under needs --load, and a number that a process had" with scenarios {
 
 test "--under refuses a reused number, even in a stretch that has one holder" with scenarios {
   (make, child) = (Sighting { pid: 5, parent_pid: 1 }, Sighting { pid: 6, parent_pid: 5 })
-  var books = Ledger.new()
-  books.record(Sample { at: 1s, newcomers: [make, child] })
-  books.record(Sample {
-    at: 3s,
-    known: [make, none],
-    newcomers: [Sighting { ..child, started: 2s }],
-  })
+  books = books_after([
+    Sample { at: 1s, newcomers: [make, child] },
+    Sample { at: 3s, known: [make, none], newcomers: [Sighting { ..child, started: 2s }] },
+  ])
 
   with_saved_run(() => {
-    main_host().run_function(() => {
-      run_file.save("reused.run", Run { ending: :exited(0), books, command_usage: 0s })
-    })
+    main_host().run_function(() => { run_file.save("reused.run", run_with(books)) })
 
     expect_refused_for(
       "the number 6 was reused, by 2 different processes of the run",

@@ -3,23 +3,20 @@ import ./builds {
   section, seen_in,
 }
 import ./family
-import ./ledger { Account, Ledger, Sample, Sighting }
+import ./ledger { Account, Sample, Sighting }
 import ./rollup { Ticks, Times }
-
-fn sighting(pid: Int, parent_pid: Int, own: Ticks, children: Ticks = 0) -> Sighting {
-  Sighting { pid, parent_pid, times: Times { own, children } }
-}
+import ./samples { books_after, books_with, ignoring, named, run_with, sighting }
 
 test "the sum shows each part, and what's left over" {
-  var books = Ledger.new()
-  books.record(Sample {
-    at: 1s,
-    newcomers: [sighting(5, 1, 100), sighting(6, 5, 70), sighting(7, 1, 30), sighting(8, 1, 100)],
-  })
-
-  books.record(Sample { at: 2s, known: [sighting(5, 1, 100), none, sighting(7, 1, 30), none] })
-  books.record(Sample { at: 3s, known: [sighting(5, 1, 100, 200), sighting(7, 1, 30)] })
-  books.record(Sample { at: 4s, known: [none, sighting(7, 1, 30)] })
+  books = books_after([
+    Sample {
+      at: 1s,
+      newcomers: [sighting(5, 1, 100), sighting(6, 5, 70), sighting(7, 1, 30), sighting(8, 1, 100)],
+    },
+    Sample { at: 2s, known: [sighting(5, 1, 100), none, sighting(7, 1, 30), none] },
+    Sample { at: 3s, known: [sighting(5, 1, 100, 200), sighting(7, 1, 30)] },
+    Sample { at: 4s, known: [none, sighting(7, 1, 30)] },
+  ])
 
   run = Run {
     ending: :killed(9),
@@ -53,9 +50,10 @@ test "the sum shows each part, and what's left over" {
 }
 
 test "the rows add up when the usage isn't in whole hundredths" {
-  var books = Ledger.new()
-  books.record(Sample { at: 1s, newcomers: [sighting(5, 1, 5)] })
-  books.record(Sample { at: 2s, known: [none] })
+  books = books_after([
+    Sample { at: 1s, newcomers: [sighting(5, 1, 5)] },
+    Sample { at: 2s, known: [none] },
+  ])
 
   expect sum.text(Run { ending: :exited(0), books, command_usage: 17ms, orphan_usage: 18ms }, [])
     == """
@@ -70,21 +68,20 @@ test "the rows add up when the usage isn't in whole hundredths" {
       """
 }
 
-fn named(program: Str, process: Sighting) -> Sighting { Sighting { ..process, program } }
-
 test "a script's runs are added up, and its glimpsed helpers are named" {
-  var books = Ledger.new()
-  books.record(Sample {
-    at: 1s,
-    newcomers: [
-      named("make", sighting(5, 1, 100, 9)),
-      named("gen\u{1b}.sh", sighting(6, 5, 10, 300)),
-      named("gen\u{1b}.sh", sighting(7, 5, 20, 500)),
-      named("cut", sighting(8, 6, 0)),
-      named("sed", sighting(9, 6, 1)),
-      named("sed", sighting(10, 7, 0)),
-    ],
-  })
+  books = books_after([
+    Sample {
+      at: 1s,
+      newcomers: [
+        named("make", sighting(5, 1, 100, 9)),
+        named("gen\u{1b}.sh", sighting(6, 5, 10, 300)),
+        named("gen\u{1b}.sh", sighting(7, 5, 20, 500)),
+        named("cut", sighting(8, 6, 0)),
+        named("sed", sighting(9, 6, 1)),
+        named("sed", sighting(10, 7, 0)),
+      ],
+    },
+  ])
 
   listed = roster.of(books.accounts())
   busiest = programs.of(listed)
@@ -104,13 +101,8 @@ test "a script's runs are added up, and its glimpsed helpers are named" {
 
 // Each is a program, its own time and its brief children's.
 fn called_out(processes: [(Text, Ticks, Ticks)]) -> List<Text> {
-  var books = Ledger.new(), newcomers = List<Sighting>()
-  for at, (name, own, children) in processes {
-    newcomers.push(named(name, sighting(10 + at, 1, own, children)))
-  }
-
-  books.record(Sample { at: 1s, newcomers })
-  findings_in(Run { ending: :exited(0), books, command_usage: 0s }, rows: 1)
+  books = books_with(processes.map(((name, own, children)) => (name, 1, Times { own, children })))
+  findings_in(run_with(books), rows: 1)
 }
 
 // The programs that are said to have spent time on brief children.
@@ -128,8 +120,6 @@ test "a script is called out beside a busier compiler, from 5% of the work and f
   expect called_out([("cc", 500, 40), ("gen", 0, 30), ("gen", 0, 30)]) == ["gen", "cc"]
 }
 
-fn ignoring(process: Sighting) -> Sighting { Sighting { ..process, ignores_sigchld: true } }
-
 fn warning(name: Str) -> Text {
   "{name} ignores SIGCHLD, so the work of its brief children is in no figure."
 }
@@ -140,20 +130,18 @@ fn below_first_line(run: Run, rows: Int = 1) -> List<Text> {
 }
 
 fn warnings_for(samples: [Sample]) -> List<Text> {
-  var books = Ledger.new()
-  for sample in samples { books.record(sample) }
-  below_first_line(Run { ending: :exited(0), books, command_usage: 0s })
+  below_first_line(run_with(books_after(samples)))
 }
 
 test "warnings follow the missed readings, once for each program and in byte order" {
-  var books = Ledger.new(), newcomers = List<Sighting>()
+  var newcomers = List<Sighting>()
   for at, name in ["é", "b", "a!", "b", "a\n", "Z"] {
     newcomers.push(ignoring(named(name, sighting(10 + at, 1, at))))
     newcomers.push(ignoring(named("helper", sighting(20 + at, 10 + at, 0))))
   }
 
-  books.record(Sample { at: 1s, newcomers })
-  lines = below_first_line(Run { ending: :exited(0), books, command_usage: 0s, trouble: "oh" })
+  books = books_after([Sample { at: 1s, newcomers }])
+  lines = below_first_line(Run { ..run_with(books), trouble: "oh" })
   expect lines[0] == "Some readings were missed: oh"
   expect lines[1..] == ["Z", "a\u{fffd}", "a!", "b", "é"].map(name => warning(name))
 }
@@ -353,26 +341,22 @@ test "a stretch has its own work and processes, below the whole run's first line
   pool = ignoring(named("pool", sighting(6, 5, 900)))
   (helper, script) = (named("sed", sighting(7, 6, 0)), named("gen.sh", sighting(8, 5, 1, 5)))
   waited = Sighting { ..make, times: Times { children: 900 } }
-  var books = Ledger.new()
-  books.record(Sample {
-    at: 1s,
-    newcomers: [make, pool, helper, script, named("cut", sighting(9, 8, 0))],
-  })
-
-  books.record(Sample {
-    at: 2s,
-    known: [
-      waited,
-      none,
-      none,
-      Sighting { ..script, times: Times { own: 11, children: 35 } },
-      none,
-    ],
-    newcomers: [Sighting { ..named("expr", sighting(10, 8, 0)), started: 1990ms }],
-  })
-
-  books.record(Sample { at: 3s, known: [none, none, none] })
-  run = Run { ending: :exited(0), books, command_usage: 9470ms, trouble: "oh" }
+  books = books_after([
+    Sample { at: 1s, newcomers: [make, pool, helper, script, named("cut", sighting(9, 8, 0))] },
+    Sample {
+      at: 2s,
+      known: [
+        waited,
+        none,
+        none,
+        Sighting { ..script, times: Times { own: 11, children: 35 } },
+        none,
+      ],
+      newcomers: [Sighting { ..named("expr", sighting(10, 8, 0)), started: 1990ms }],
+    },
+    Sample { at: 3s, known: [none, none, none] },
+  ])
+  run = Run { ..run_with(books, 9470ms), trouble: "oh" }
   look = Look { grouping: :programs, rows: 9, width: 57 }
   expect text(run, look, Scope { stretch: Stretch.between(1500ms, 1h, end: 3s) }) == """
     The command exited with 0. In 3.00s, 3 samples saw 6 processes, at a cost of 0.00s.
@@ -490,34 +474,32 @@ fn run_with_library() -> Run {
   make = named("make", sighting(5, 1, 0, 20))
   pool = ignoring(named("pool", sighting(6, 5, 900)))
   library = named("make", sighting(7175, 5, 10))
-  var books = Ledger.new()
-  books.record(Sample {
-    at: 1s,
-    newcomers: [
-      make,
-      pool,
-      named("cut", sighting(7, 6, 0)),
-      named("gen.sh", sighting(8, 5, 0, 500)),
-    ],
-  })
-
-  books.record(Sample {
-    at: 2s,
-    known: [Sighting { ..make, times: Times { children: 1420 } }, none, none, none],
-    newcomers: [
-      Sighting { ..library, started: 1s },
-      Sighting { ..named("gen.sh", sighting(7176, 7175, 10, 30)), started: 1500ms },
-      Sighting { ..named("sed", sighting(7177, 7176, 0)), started: 1990ms },
-    ],
-  })
-
-  books.record(Sample {
-    at: 3s,
-    known: [Sighting { ..make, times: Times { children: 1475 } }, none, none, none],
-  })
-
-  books.record(Sample { at: 4s, known: [none] })
-  Run { ending: :exited(0), books, command_usage: 14760ms, trouble: "oh" }
+  books = books_after([
+    Sample {
+      at: 1s,
+      newcomers: [
+        make,
+        pool,
+        named("cut", sighting(7, 6, 0)),
+        named("gen.sh", sighting(8, 5, 0, 500)),
+      ],
+    },
+    Sample {
+      at: 2s,
+      known: [Sighting { ..make, times: Times { children: 1420 } }, none, none, none],
+      newcomers: [
+        Sighting { ..library, started: 1s },
+        Sighting { ..named("gen.sh", sighting(7176, 7175, 10, 30)), started: 1500ms },
+        Sighting { ..named("sed", sighting(7177, 7176, 0)), started: 1990ms },
+      ],
+    },
+    Sample {
+      at: 3s,
+      known: [Sighting { ..make, times: Times { children: 1475 } }, none, none, none],
+    },
+    Sample { at: 4s, known: [none] },
+  ])
+  Run { ..run_with(books, 14760ms), trouble: "oh" }
 }
 
 fn text_under(pid: Int, run: Run, look: Look, stretch: Stretch? = none) -> Text {
@@ -581,13 +563,14 @@ test "a family that didn't run in the stretch only has the first lines and the s
 }
 
 test "a chosen process isn't its own glimpsed child, and its name is safe to print" {
-  var books = Ledger.new()
-  books.record(Sample {
-    at: 1s,
-    newcomers: [named("a\n", sighting(5, 1, 0)), named("a\n", sighting(6, 5, 0, 50))],
-  })
+  books = books_after([
+    Sample {
+      at: 1s,
+      newcomers: [named("a\n", sighting(5, 1, 0)), named("a\n", sighting(6, 5, 0, 50))],
+    },
+  ])
 
-  run = Run { ending: :exited(0), books, command_usage: 0s }
+  run = run_with(books)
   report = text_under(6, run, Look { grouping: :programs, rows: 9, width: 57 })
   expect report.lines()[1] == "Showing 6 a\u{fffd} and all below it."
   expect report.contains(" spent ") and not report.contains("glimpsed")

@@ -1,5 +1,6 @@
-import ./ledger { Ledger, Sample, Sighting }
+import ./ledger { Sample, Sighting }
 import ./rollup { Ticks, Times }
+import ./samples { books_after }
 
 // Each program has its arguments in a place of its own.
 fn running(program: Str, own: Ticks, children: Ticks = 0) -> Sighting {
@@ -15,13 +16,13 @@ fn running(program: Str, own: Ticks, children: Ticks = 0) -> Sighting {
 
 // Follows one process, with a sample every second.
 fn roster_for(sightings: [Sighting]) -> Roster {
-  var books = Ledger.new()
-  books.record(Sample { at: 1s, newcomers: [sightings[0]] })
-  for at in 1..sightings.size {
-    books.record(Sample { at: 1s * (at + 1), known: [sightings[at]] })
-  }
+  first = Sample { at: 1s, newcomers: [sightings[0]] }
+  later = List.filled_by(sightings.size - 1, at => Sample {
+    at: 1s * (at + 2),
+    known: [sightings[at + 1]],
+  })
 
-  of(books.accounts())
+  of(books_after([first] + later).accounts())
 }
 
 fn work(listed: Roster) -> List<(Text, Ticks, Ticks)> {
@@ -65,9 +66,10 @@ test "a process that only changes its name, or runs the same program again, has 
 test "a child is below the program that its parent was running when it started" {
   early = Sighting { pid: 6, parent_pid: 5, program: "sed", started: 500ms }
   late = Sighting { pid: 7, parent_pid: 5, program: "cc1", started: 1500ms }
-  var books = Ledger.new()
-  books.record(Sample { at: 1s, newcomers: [running("gen.sh", 1), early] })
-  books.record(Sample { at: 2s, known: [running("cc", 1), none], newcomers: [late] })
+  books = books_after([
+    Sample { at: 1s, newcomers: [running("gen.sh", 1), early] },
+    Sample { at: 2s, known: [running("cc", 1), none], newcomers: [late] },
+  ])
 
   expect lineage(of(books.accounts()))
     == [(0, "gen.sh", none), (1, "cc", 0), (2, "sed", 0), (3, "cc1", 1)]
@@ -79,9 +81,10 @@ test "a process's own list has every program that it ran, and the children of ea
   script = Sighting { ..running("gen.sh", 1), parent_pid: 4 }
   early = Sighting { pid: 6, parent_pid: 5, program: "sed", started: 500ms }
   late = Sighting { pid: 7, parent_pid: 5, program: "cc1", started: 1500ms }
-  var books = Ledger.new()
-  books.record(Sample { at: 1s, newcomers: [make, script, other, early] })
-  books.record(Sample { at: 2s, known: [make, running("cc", 1), none, none], newcomers: [late] })
+  books = books_after([
+    Sample { at: 1s, newcomers: [make, script, other, early] },
+    Sample { at: 2s, known: [make, running("cc", 1), none, none], newcomers: [late] },
+  ])
 
   expect lineage(of(books.accounts()).only([false, true, false, true, true]))
     == [(1, "gen.sh", none), (2, "cc", 1), (4, "sed", 1), (5, "cc1", 2)]

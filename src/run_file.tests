@@ -1,8 +1,9 @@
 import ./builds { Build, Narrow, Rows, run_of }
-import ./ledger { Ledger, Sample, Sighting }
+import ./ledger { Sample, Sighting }
 import ./report { Look }
 import ./rollup { Times }
 import ./run { Ending }
+import ./samples { books_after }
 import ./tracks { Grouping }
 
 test "a loaded run gives the report that the live one would have" (
@@ -23,9 +24,10 @@ test "a loaded run gives the report that the live one would have" (
 fn small_run() -> Run {
   make = Sighting { pid: 5, parent_pid: 1, program: "make", command_line: "make all" }
   compiler = Sighting { pid: 6, parent_pid: 5, program: "cc", times: Times { own: 70 } }
-  var books = Ledger.new()
-  books.record(Sample { at: 1s, newcomers: [make, compiler] })
-  books.record(Sample { at: 2s, known: [Sighting { ..make, times: Times { children: 99 } }, none] })
+  books = books_after([
+    Sample { at: 1s, newcomers: [make, compiler] },
+    Sample { at: 2s, known: [Sighting { ..make, times: Times { children: 99 } }, none] },
+  ])
   Run { ending: :exited(3), books, command_usage: 1s }
 }
 

@@ -2,7 +2,7 @@ import ./fake_kernel { FakeKernel, Habits, Truth, accountant_pid, position_of }
 import ./ledger { Account, Ledger }
 import ./report
 import ./roster
-import ./run { Run }
+import ./samples { run_with }
 
 fn real_process(account: Account) -> Size { position_of(account.latest.program) }
 
@@ -124,7 +124,7 @@ test "nothing is counted twice when parents discard time and reads fail" (
 
 // The processes that the report says throw their children's time away.
 fn warned_of(books: Ledger) -> List<Size> {
-  run = Run { ending: :exited(0), books, command_usage: 0s }
+  run = run_with(books)
   lines = report.text(run, report.Look { grouping: :programs, rows: 1, width: 100 }).lines()
   lines.filter(line => line.contains("SIGCHLD")).map(line => position_of(line))
 }

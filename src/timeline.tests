@@ -1,6 +1,7 @@
 import ./ledger { Ledger, Sample, Sighting }
-import ./rollup { Ticks, Times }
+import ./rollup { Times }
 import ./roster { Roster }
+import ./samples { books_after, sighting }
 
 // A script runs tiny helpers for 10 seconds, and then a compiler works for 10 more.
 fn build() -> Ledger {
@@ -20,15 +21,14 @@ fn build() -> Ledger {
     times: Times { own: 2000 },
   }
 
-  var books = Ledger.new()
-  books.record(Sample { at: 10s, newcomers: [make, script] })
-  books.record(Sample {
-    at: 20s,
-    known: [Sighting { ..make, times: Times { children: 1000 } }, none],
-    newcomers: [compiler],
-  })
-
-  books
+  books_after([
+    Sample { at: 10s, newcomers: [make, script] },
+    Sample {
+      at: 20s,
+      known: [Sighting { ..make, times: Times { children: 1000 } }, none],
+      newcomers: [compiler],
+    },
+  ])
 }
 
 fn drawn(listed: Roster, stretch: Stretch, width: Width) -> Text {
@@ -66,9 +66,7 @@ test "rows fit the width, however long the build is" (width: Width, extra_second
 }
 
 test "a long total neither touches its picture nor overruns the width" {
-  var books = Ledger.new()
-  script = Sighting { pid: 5, parent_pid: 1, times: Times { children: 6_000_000 } }
-  books.record(Sample { at: 1h, newcomers: [script] })
+  books = books_after([Sample { at: 1h, newcomers: [sighting(5, 1, 0, 6_000_000)] }])
   listed = roster.of(books.accounts())
   picture = drawn(listed, Stretch.whole(1h), 50)
   row = picture.lines()[2]

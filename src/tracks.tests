@@ -1,19 +1,10 @@
 import ./family
-import ./ledger { Account, Ledger, Sample, Sighting }
 import ./rollup { Ticks, Times }
+import ./samples { books_with }
 
-// Each process is its program, its parent's number and its times. They're numbered from 10.
-fn accounts_with(processes: [(Text, Int, Times)]) -> List<Account> {
-  var books = Ledger.new(), newcomers = List<Sighting>()
-  for at, (program, parent_pid, times) in processes {
-    newcomers.push(Sighting { pid: 10 + at, parent_pid, program, times })
-  }
-
-  books.record(Sample { at: 1s, newcomers })
-  books.accounts()
+fn roster_with(processes: [(Text, Int, Times)]) -> Roster {
+  roster.of(books_with(processes).accounts())
 }
-
-fn roster_with(processes: [(Text, Int, Times)]) -> Roster { roster.of(accounts_with(processes)) }
 
 // The same, where all of the work was seen.
 fn roster_of_seen(processes: [(Text, Int, Ticks)]) -> Roster {
@@ -43,14 +34,14 @@ expect labels(by_program(build(), 3)) == ["make ×2", "  gcc ×2", "    cc1 ×2"
 expect labels(by_process(build().entries, 3)) == ["15 cc1", "16 cc1", "17 make", "(5 others)"]
 
 fn labels_under(pid: Int) -> List<Text> {
-  accounts = accounts_with([
+  accounts = books_with([
     ("make", 1, Times {}),
     ("sh", 10, Times {}),
     ("make", 11, Times {}),
     ("cc", 10, Times {}),
     ("server", 1, Times {}),
     ("cc", 14, Times {}),
-  ])
+  ]).accounts()
 
   labels(by_program(roster.of(accounts).only(family.of(accounts, pid).members), 9))
 }
