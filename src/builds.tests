@@ -1,4 +1,4 @@
-// Generates builds, and reads their reports back as a person would.
+// Generates builds, for the other tests.
 import ./ledger { Ledger, Sample, Sighting }
 import ./rollup { Times }
 import ./run { Run }
@@ -90,35 +90,6 @@ pub fn run_of(build: Build) -> (Run, Map<Text, Growth>) {
   }
 
   (run, shown)
-}
-
-pub data Figure { hundredths: Int, is_marked: Bool }
-
-// Reads a word such as ~-1m02.03s.
-pub fn figure(word: Str) -> Figure {
-  digits = word.trim_prefix("~").trim_prefix("-").strip_suffix("s") else panic("it isn't a time")
-  (minutes, seconds) = if digits.cut('m') is (before, some(after)) {
-    (before, after)
-  } else {
-    ("0", digits)
-  }
-
-  size = number(minutes) * 6000 + number(seconds.replace(".", ""))
-  Figure { hundredths: if word.has('-') { -size } else { size }, is_marked: word.starts_with("~") }
-}
-
-fn number(digits: Str) -> Int { digits.to_int() else panic("it isn't a number") }
-
-// The lines of a section, without its heading.
-pub fn section(report: Str, title: Str) -> List<Text> {
-  lines = report.lines()
-  start = lines.find_where(line => line.starts_with(title)) else return []
-  rest = lines[start + 1..]
-  rest[..rest.find("") else rest.size].map(line => "{line}")
-}
-
-pub fn cells(line: Str) -> List<Text> {
-  line.split_text("  ").map(cell => "{cell.trim()}").filter(cell => not cell.is_empty())
 }
 
 pub type Rows = Int where 1 <= it <= 6

@@ -1,9 +1,11 @@
 import ./builds {
-  Birth, Build, Change, Growth, Name, Narrow, Round, Rows, cells, estimated_in, figure, run_of,
-  section, seen_in,
+  Birth, Build, Change, Growth, Name, Narrow, Round, Rows, estimated_in, run_of, seen_in,
 }
 import ./family
 import ./ledger { Account, Sample, Sighting }
+import ./reading {
+  checked_sum, figure, marked_program_totals, marked_timeline_totals, rows_of, section,
+}
 import ./rollup { Ticks, Times }
 import ./samples { books_after, books_with, ignoring, named, run_with, sighting }
 
@@ -182,21 +184,6 @@ test "the child of a process that reuses a number isn't taken for the last holde
 
 // From here on, whole reports are read back as a person would read them, for generated builds.
 
-// Returns the seen and the estimated work, and expects each to be drawn and marked as what it is.
-fn marked_timeline_totals(report: Str) -> (Int, Int) {
-  var seen = 0, estimated = 0
-  for line in section(report, "TIMELINE") {
-    if line.starts_with("· alive") { continue }
-    total = figure(line.words().last() else "")
-    if total.is_marked { estimated += total.hundredths } else { seen += total.hundredths }
-    expect line.char_list().any(mark => mark is '░'..='▓') == total.is_marked
-    expect line.char_list().any(mark => mark is '▁'..='█')
-      == (not total.is_marked and total.hundredths > 0)
-  }
-
-  (seen, estimated)
-}
-
 test "the timeline has all the work, with estimates marked and on rows of their own" (
   build: Build,
   grouping: tracks.Grouping,
@@ -221,28 +208,6 @@ test "each process is listed with the command line of the program that its row n
   }
 }
 
-// Returns the seen and the estimated work, and expects whatever has an estimate in it to be marked.
-fn marked_program_totals(report: Str) -> (Int, Int) {
-  var seen = 0, estimated = 0
-  for line in section(report, "BY PROGRAM") {
-    [_, _, own, brief, last, share] = cells(line) else panic("a row has six cells")
-    expect [own, brief, last].map(cell => figure(cell).is_marked) == [false, true, true]
-
-    unseen = figure(brief).hundredths + figure(last).hundredths
-    expect share.starts_with("~") == (unseen > 0)
-    seen += figure(own).hundredths
-    estimated += unseen
-  }
-
-  for line in report.lines().filter(line => line.contains(" spent ")) {
-    for word in line.words() {
-      if word.bytes.any(byte => byte.is_digit()) { expect word.starts_with("~") }
-    }
-  }
-
-  (seen, estimated)
-}
-
 test "each program's seen work is its own, and whatever has an estimate in it is marked" (
   build: Build,
   rows: Rows,
@@ -252,7 +217,7 @@ test "each program's seen work is its own, and whatever has an estimate in it is
   expect marked_program_totals(report) == (seen_in(shown), estimated_in(run))
 
   // A program is only charged for what happened while a process was running it.
-  for row in section(report, "BY PROGRAM").map(line => cells(line)) {
+  for row in rows_of(report, "BY PROGRAM") {
     if shown.get(row[0]) is some(growth) {
       expect figure(row[2]).hundredths == growth.own
       expect figure(row[3]).hundredths + figure(row[4]).hundredths <= growth.children
@@ -267,7 +232,7 @@ test "just the programs whose brief children did 5% of the work and 0.1s are cal
   (run, shown) = run_of(build)
   work = seen_in(shown) + estimated_in(run)
   full_report = text(run, Look { grouping: :programs, rows: Name.all.size, width: 100 })
-  owed = section(full_report, "BY PROGRAM").map(line => cells(line)).filter(row => {
+  owed = rows_of(full_report, "BY PROGRAM").filter(row => {
     brief = figure(row[3]).hundredths
     brief * 100 >= work * 5 and brief >= 10
   })
@@ -277,26 +242,18 @@ test "just the programs whose brief children did 5% of the work and 0.1s are cal
 
 test "the sum adds up as it's printed, to the usage at exit" (build: Build) {
   (run, shown) = run_of(build)
-  rows = section(text(run, Look { grouping: :programs, rows: 9, width: 100 }), "THE SUM")
-    .map(line => cells(line))
-  amounts = rows.map(row => figure(row[1]).hundredths)
-  total = rows.find_where(row => row[0] == "Reported at exit") else panic("it has a total")
+  rows = checked_sum(text(run, Look { grouping: :programs, rows: 9, width: 100 }))
+  expect (rows[0].label, rows[0].hundredths()) == ("Seen in samples", seen_in(shown))
+  expect (rows[1].label, rows[1].hundredths()) == ("Estimated", estimated_in(run))
+  expect not rows[2..].any(row => figure(row.amount).is_marked)
 
-  expect (rows[0][0], amounts[0]) == ("Seen in samples", seen_in(shown))
-  expect (rows[1][0], amounts[1]) == ("Estimated", estimated_in(run))
-  expect rows[total - 1][0] == "Unexplained"
-  expect amounts[..total].sum() == amounts[total]
-  expect amounts[total] == (Int(build.command_micros) + build.orphan_micros) / 10_000
+  // The total comes last, but for its two parts.
+  usage = rows.last_items(if build.orphan_micros > 0 { 3 } else { 1 })
+  expect usage[0].label == "Reported at exit"
+  expect usage[0].hundredths() == (Int(build.command_micros) + build.orphan_micros) / 10_000
   if build.orphan_micros > 0 {
-    expect amounts[total + 1] == build.command_micros / 10_000
-    expect amounts[total + 1..].sum() == amounts[total]
-  }
-
-  for at, row in rows {
-    expect figure(row[1]).is_marked == (at == 1)
-    if row.get(2) is some(share) {
-      expect share.starts_with("~") == (at == 1 and amounts[1] > 0)
-    }
+    expect usage[1].hundredths() == build.command_micros / 10_000
+    expect usage[1].hundredths() + usage[2].hundredths() == usage[0].hundredths()
   }
 }
 
@@ -394,7 +351,7 @@ type HalfSeconds = Int where 0 <= it <= 13
 
 // Adds each program's seen work and its two estimates, by its name and their column.
 fn add_figures(edit totals: Map<(Text, Int), Int>, report: Str) {
-  for row in section(report, "BY PROGRAM").map(line => cells(line)) {
+  for row in rows_of(report, "BY PROGRAM") {
     for column in 2..=4 {
       amount = figure(row[column]).hundredths
       if amount != 0 { totals.get_or_insert((row[0], column), 0) += amount }
@@ -456,14 +413,11 @@ test "a stretch's report marks every estimate, and adds up to the usage at exit"
   (report, whole) = (text(run, look, Scope { stretch }), text(run, look))
   expect report.starts_with("{whole.cut_text("\n\n").0}\nShowing ")
 
-  sums = section(report, "THE SUM").map(line => cells(line))
-  amounts = sums.map(row => figure(row[1]).hundredths)
-  total = sums.find_where(row => row[0] == "Reported at exit") else panic("it has a total")
-  expect amounts[..total].sum() == amounts[total]
+  sums = checked_sum(report)
+  amounts = sums.map(row => row.hundredths())
   expect (amounts[0] + amounts[2], amounts[1] + amounts[3]) == (seen_in(shown), estimated_in(run))
-  expect sums[..4].map(row => figure(row[1]).is_marked) == [false, true, false, true]
-  expect sums[4..] == section(whole, "THE SUM")[2..].map(line => cells(line))
-  if amounts[1] > 0 { expect sums[1][2].starts_with("~") }
+  expect sums[..4].map(row => figure(row.amount).is_marked) == [false, true, false, true]
+  expect sums[4..] == checked_sum(whole)[2..]
 
   expect marked_timeline_totals(report) == (amounts[0], amounts[1])
   expect marked_program_totals(report) == (amounts[0], amounts[1])
@@ -618,17 +572,12 @@ test "a narrowed report has its family's work, marks every estimate, and adds up
   expect marked_timeline_totals(report) == work
   expect marked_program_totals(report) == work
 
-  sums = section(report, "THE SUM").map(line => cells(line))
-  wider_sums = section(wider, "THE SUM").map(line => cells(line))
-  amounts = sums.map(row => figure(row[1]).hundredths)
-  total = sums.find_where(row => row[0] == "Reported at exit") else panic("it has a total")
-  expect (amounts[0], amounts[1]) == work
-  expect amounts[..total].sum() == amounts[total]
-  expect amounts[0] + amounts[2] == figure(wider_sums[0][1]).hundredths
-  expect sums[..4].map(row => figure(row[1]).is_marked) == [false, true, false, true]
-  expect sums[2].size == 2 and sums[3].size == 2
+  (sums, wider_sums) = (checked_sum(report), checked_sum(wider))
+  expect (sums[0].hundredths(), sums[1].hundredths()) == work
+  expect sums[0].hundredths() + sums[2].hundredths() == wider_sums[0].hundredths()
+  expect sums[..4].map(row => figure(row.amount).is_marked) == [false, true, false, true]
+  expect sums[2].share is none and sums[3].share is none
   expect sums[4..] == wider_sums[2..]
-  if amounts[1] > 0 { expect sums[1][2].starts_with("~") }
 }
 
 test "a narrowed report lists just its family's processes, and makes no orphans" (
@@ -642,8 +591,8 @@ test "a narrowed report lists just its family's processes, and makes no orphans"
   pid = chosen.latest.pid
   look = Look { grouping: :processes, rows: 999, width: 120 }
   pids = accounts.filter(account => is_under(pid, account, accounts)).map(it => "{it.latest.pid}")
-  everyone = section(text(run, look), "COMMAND LINES").map(line => cells(line))
-  expect section(text_under(pid, run, look), "COMMAND LINES").map(line => cells(line))
+  everyone = rows_of(text(run, look), "COMMAND LINES")
+  expect rows_of(text_under(pid, run, look), "COMMAND LINES")
     == everyone.filter(row => pids.has(row[0].cut(' ').0))
 
   lines = section(text_under(pid, run, Look { ..look, grouping: :programs }), "TIMELINE")
