@@ -19,19 +19,6 @@ $SIG{CHLD} = 'IGNORE';
 select(undef, undef, undef, 0.4);
 END
 
-# Spends as many seconds as it's told to on tiny helpers.
-cat > gen.pl <<'END'
-until ((times)[2] + (times)[3] >= $ARGV[0]) {
-  if (!fork) { $x++ for 1 .. 100000; exit 0 }
-  wait;
-}
-END
-
-# Works for as many seconds as it's told to.
-cat > cc.pl <<'END'
-1 until (times)[0] + (times)[1] >= $ARGV[0];
-END
-
 # A program that throws its children's time away is named once, though it ran twice.
 printf '%s\n' 'perl pool.pl' 'perl pool.pl' > build.sh
 expect_exit 3 "$PROGRAM" -o report.txt sh build.sh

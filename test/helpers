@@ -16,8 +16,10 @@ expect_line() {
   grep -qE -- "$2" "$1" || { echo "expected '$2' in $1, but got:"; cat "$1"; exit 1; }
 }
 
+# Copies in cc.pl and gen.pl, which stand for a compiler and a script with tiny helpers.
 need_perl() {
   command -v perl > /dev/null || { echo "there's no perl" > "$SKIP_FILE"; exit 0; }
+  cp "$(dirname "$0")"/perl/*.pl .
 }
 
 build_workload() {

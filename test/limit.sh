@@ -4,7 +4,6 @@ set -eu
 . "$(dirname "$0")/helpers"
 need_perl
 
-echo '1 until (times)[0] + (times)[1] >= $ARGV[0];' > cc.pl
 cat > build.sh <<'END'
 for i in $(seq 60); do sleep 5 & done
 perl cc.pl 3

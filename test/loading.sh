@@ -4,18 +4,7 @@ set -eu
 . "$(dirname "$0")/helpers"
 need_perl
 
-cat > early.pl <<'END'
-1 until (times)[0] + (times)[1] >= $ARGV[0];
-END
-
-cat > gen.pl <<'END'
-until ((times)[2] + (times)[3] >= $ARGV[0]) {
-  if (!fork) { $x++ for 1 .. 100000; exit 0 }
-  wait;
-}
-END
-
-printf '%s\n' 'perl early.pl 0.3' 'sleep 2.5' 'perl gen.pl 0.6' 'echo failed' 'exit 3' > build.sh
+printf '%s\n' 'perl cc.pl 0.3' 'sleep 2.5' 'perl gen.pl 0.6' 'echo failed' 'exit 3' > build.sh
 expect_exit 3 "$PROGRAM" --save build.run --width 80 -o live.txt sh build.sh
 echo failed | diff - out
 expect_exit 0 "$PROGRAM" --load build.run --width 80 -o loaded.txt
@@ -36,7 +25,7 @@ Estimated at other times
 Unexplained
 Reported at exit
 END
-grep -oE "early\.pl|orphan|60m00|^($(paste -sd '|' expected))" late.txt | diff expected -
+grep -oE "cc\.pl|orphan|60m00|^($(paste -sd '|' expected))" late.txt | diff expected -
 
 expect_exit 2 "$PROGRAM" --load build.run --from 1h
 [ ! -s out ]

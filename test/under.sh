@@ -4,14 +4,7 @@ set -eu
 . "$(dirname "$0")/helpers"
 need_perl
 
-echo '1 until (times)[0] + (times)[1] >= $ARGV[0];' | tee other.pl > cc.pl
-cat > gen.pl <<'END'
-until ((times)[2] + (times)[3] >= $ARGV[0]) {
-  if (!fork) { $x++ for 1 .. 100000; exit 0 }
-  wait;
-}
-END
-
+cp cc.pl other.pl
 printf '%s\n' 'echo $$ > build.pid' 'perl other.pl 0.3' 'sh lib.sh' 'echo built' > build.sh
 printf '%s\n' 'echo $$ > lib.pid' 'perl cc.pl 0.4' 'exec perl gen.pl 1.4' > lib.sh
 expect_exit 0 "$PROGRAM" --save build.run sh build.sh
