@@ -1,7 +1,21 @@
 #!/bin/bash
-# Orphans that outlive the command are left alone, or waited for.
+# Orphans are collected when they end. Those that outlive the command are left alone, or waited for.
 set -eu
 . "$(dirname "$0")/helpers"
+
+# A server that the build has stopped doesn't seem to run until the next sample.
+cat > stop.sh <<'END'
+(sleep 8 & echo $! > server.pid)
+sleep 0.3
+kill $(cat server.pid)
+sleep 1
+if kill -0 $(cat server.pid) 2>/dev/null; then echo "server won't stop"; exit 1; fi
+echo stopped
+END
+
+expect_exit 0 "$PROGRAM" --every 5s sh stop.sh
+echo stopped | diff - out
+
 build_workload
 
 expect_exit 0 "$PROGRAM" ./workload daemonizing

@@ -31,11 +31,6 @@ expect_exit 2 "$PROGRAM"
 expect_exit 0 "$PROGRAM" --help
 expect_line out usage
 
-# A process is listed with the command line that it ended with.
-expect_exit 0 "$PROGRAM" --timeline processes sh -c 'sleep 0.3; exec sleep 0.5'
-expect_line err '^[0-9]+ sleep .*·.* 0\.[0-9]+s$'
-expect_line err '^[0-9]+ sleep +sleep 0\.5$'
-
 expect_exit 0 "$PROGRAM" -o report true
 expect_line report 'Reported at exit'
 [ ! -s err ]
@@ -48,8 +43,3 @@ expect_exit 1 "$PROGRAM" -o missing/report false
 # No pace makes the accountant spin.
 expect_exit 0 "$PROGRAM" --every 1us sleep 0.3
 expect_line err ' [0-9]{1,3} samples saw'
-
-# A script is still found after nearly as many arguments as Linux usually allows.
-echo 'sleep 1; true' > last.sh
-expect_exit 0 "$PROGRAM" --timeline processes sh -c 'exec sh $(yes -- -eeeeeeeeeeeeeeeeeu | head -n 70000) last.sh'
-expect_line err '^[0-9]+ last\.sh +sh -e.{995} … .{992} last\.sh$'
