@@ -33,6 +33,12 @@ expect_exit 2 "$PROGRAM" --load build.run --from 1h
 # A run may come from a pipe, and a report that's lost is a failure.
 cat build.run | "$PROGRAM" --load /dev/stdin --width 80 | cmp live.txt -
 expect_exit 125 sh -c '"$PROGRAM" --load build.run > /dev/full'
+expect_line err 'the report was lost'
+expect_exit 125 "$PROGRAM" --load build.run -o missing/report.txt
+expect_line err '^THE SUM'
+
+# A reader that has gone is no failure.
+expect_exit 0 perl -e 'pipe R, W; close R; open STDOUT, ">&W"; exec @ARGV' "$PROGRAM" --load build.run
 
 for file in live.txt /dev/zero; do
   expect_exit 125 "$PROGRAM" --load $file

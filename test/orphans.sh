@@ -47,3 +47,14 @@ expect_line err ' 3 samples saw 1 process,'
 expect_line err 'Some readings were missed: .* open files'
 expect_small_remainder 101
 if grep 'Less' err; then exit 1; fi
+
+need_perl
+
+# The sum has a row for an orphan that's left running, or for one that was waited for.
+rows='^(Less 1 process left running|Reported at exit|  by its orphans)'
+expect_exit 0 "$PROGRAM" sh -c 'sleep 2 > /dev/null 2>&1 & sleep 0.3'
+grep -oE "$rows" err | diff <(printf '%s\n' 'Less 1 process left running' 'Reported at exit') -
+
+expect_exit 0 "$PROGRAM" --orphans wait sh -c '(sleep 2; perl cc.pl 0.2; echo finished) & sleep 0.3'
+echo finished | diff - out
+grep -oE "$rows" err | diff <(printf '%s\n' 'Reported at exit' '  by its orphans') -

@@ -40,8 +40,9 @@ cmp before runs/a
 # The report never replaces the run, however the two are named.
 ln -s runs/new link
 ln runs/a twin
-for files in runs/new:runs/new runs/new:./runs/../runs/new runs/new:link link:runs/new runs/a:twin; do
+for files in runs/new:runs/new runs/new:./runs/new runs/new:./runs/../runs/new runs/new:link link:runs/new runs/a:twin; do
   expect_exit 2 "$PROGRAM" --save ${files%:*} -o ${files#*:} echo built
+  expect_line err saved
   [ ! -s out ]
   [ ! -e runs/new ]
   cmp before runs/a

@@ -58,3 +58,34 @@ expect_line err 99999999
 expect_exit 2 "$PROGRAM" --under 1 echo built
 expect_line err load
 [ ! -s out ]
+
+# If none of the chosen processes ran in the stretch, there's just the opening and the sum. The
+# warning is still the whole run's.
+cat > pool.pl <<'END'
+$SIG{CHLD} = 'IGNORE';
+if (!fork) { select undef, undef, undef, 0.5; exit 0 }
+wait;
+END
+printf '%s\n' 'perl pool.pl' 'sleep 1' 'sh lib.sh' 'echo built' > build.sh
+printf '%s\n' 'echo $$ > lib.pid' 'perl cc.pl 0.3' 'sleep 0.2' 'true' > lib.sh
+expect_exit 0 "$PROGRAM" --save build.run sh build.sh
+echo built | diff - out
+expect_line err SIGCHLD
+
+expect_exit 0 "$PROGRAM" --load build.run --under "$(cat lib.pid)" --to 1s
+cat > expected <<END
+pool.pl ignores SIGCHLD, so the work of its brief children is in no figure.
+Showing 0.00s to 1.00s.
+Showing $(cat lib.pid) lib.sh and all below it.
+
+THE SUM
+Seen in samples
+Estimated
+Seen in other processes
+Estimated in other processes
+Seen at other times
+Estimated at other times
+Unexplained
+Reported at exit
+END
+sed -E '1d; s/  +~?-?[0-9.]+s$//' out | diff expected -
