@@ -52,7 +52,7 @@ These are the ones that neither SPEC.md nor README.md gives.
   `--orphans wait`, even a SIGINT that was ignored at the start, though not a SIGHUP under nohup.
 - Those four give a report that's being saved to a file up to 5s to finish. While the run is being
   saved, any signal that would have been passed on is dropped.
-- SIGKILL, SIGABRT and the faults such as SIGSEGV kill the accountant, and there's no report.
+- SIGKILL, SIGABRT and the faults such as SIGSEGV kill the accountant.
 
 ### Sampling and orphans
 - Work is found through the accountant's descendants only. A server that was running before, such as
@@ -100,6 +100,7 @@ These are the ones that neither SPEC.md nor README.md gives.
 - The timeline keeps the rows with the most work, seen and estimated together. A program's row counts
   the work of the rows below it too.
 - A program is called out if its brief children did at least 5% of all the work, and at least 0.1s.
+- Programs with the same work are listed in the order that they were first found, even in a stretch.
 - Without `--width`, a report is as wide as standard error's terminal, whether it's live or loaded.
 
 ### Files and streams
