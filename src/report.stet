@@ -132,10 +132,11 @@ const min_finding = 100ms
 fn findings(listed: Roster, busiest: [Program]) -> Text {
   glimpsed = programs.glimpsed_children(listed)
   work = tick * busiest.sum(program => program.work())
+  called_out =
+    busiest.filter(program => tick * program.brief_children >= max(min_finding, work / 20))
   var lines = ""
-  for program in busiest.sorted_by(program => -program.brief_children) {
+  for program in called_out.sorted_by(program => -program.brief_children) {
     unseen = tick * program.brief_children
-    if unseen < max(min_finding, work / 20) { break }
     name = printf.replace_control_chars(program.name)
     lines.add(
       "{name} spent an estimated {estimate(unseen)}, {share(0s, unseen, work)} of all the work,"

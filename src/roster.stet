@@ -43,6 +43,8 @@ pub fn of(accounts: [Account]) -> Roster {
     == accounts.sum(account => account.estimated)
 
   var entries = List<Entry>(), tree = Map<Size, Node>(), first_entry = List<Size>()
+  entries.reserve(accounts.size)
+  tree.reserve(accounts.size)
   for at, account in accounts {
     invariant entries.sum(entry => entry.stint.seen)
       == accounts[..at].sum(done => done.latest.times.own)
